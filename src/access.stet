@@ -1,0 +1,26 @@
+// Who is calling. Engineers and release managers have tokens, which the operator sets.
+import server/auth
+import server/config
+import server/http
+
+const engineer_role = 0
+
+// A route that takes `http.Staff` is for release managers only.
+pub const manager_role = 1
+
+pub type Tokens { engineers: config.Tokens, managers: config.Tokens }
+
+pub fn Tokens.from_env() -> Tokens {
+  Tokens {
+    engineers: config.tokens_from_env("ENGINEER_TOKENS"),
+    managers: config.tokens_from_env("MANAGER_TOKENS"),
+  }
+}
+
+pub fn Tokens.sign_in(self, request: http.SignInRequest) -> auth.SignIn<Text> {
+  if auth.verify_token(request.bearer(), @managers) is some(manager) {
+    return auth.by_proof(manager, manager_role)
+  }
+
+  auth.by_proof(auth.verify_token(request.bearer(), @engineers), engineer_role)
+}
