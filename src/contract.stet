@@ -44,7 +44,36 @@ pub data Need {
   where type is :string or (handles is none and needs is none),
     "handles and needs are for the type string"
 
-pub type Fields = Map<FieldName, Shape>
+// The same field, whichever version sends or reads it.
+pub data FieldId { producer: Text, message: Text, field: Text }
 
-pub data Contract { sends: Map<Name, Fields> = Map(), reads: List<Need> = [] }
+pub fn Need.field_id(self) -> FieldId {
+  FieldId { producer: @producer, message: @message, field: @field }
+}
+
+// If "customer" could be listed beside "customer.email", it might count as unused while a consumer
+// reads part of it.
+pub type Fields = Map<FieldName, Shape>
+  where has_only_leaves(it), "can't list a field as well as one that's inside it"
+
+fn has_only_leaves(fields: Map<FieldName, Shape>) -> Bool {
+  for path, _ in fields {
+    for at, byte in path.bytes {
+      if byte is '.' | '[' and fields.has(path[..at]) { return false }
+    }
+  }
+
+  true
+}
+
+const max_fields = 1_000
+
+pub type Sends = Map<Name, Fields>
+  where it.values().sum(fields => fields.size) <= max_fields, "can have at most 1,000 fields"
+
+pub type Reads = List<Need>
+  where it.size <= max_fields and Set.of(it.map(need => need.field_id())).size == it.size,
+    "can have at most 1,000 fields, each listed once"
+
+pub data Contract { sends: Sends = Map(), reads: Reads = [] }
 pub Contract is Json

@@ -1,5 +1,6 @@
 // The routes for registering what each version of a service sends and reads.
 import error
+import json { Json }
 import server/http { Request, Response, SignedIn }
 import server/verbs { Verbs }
 import ./contract { Contract, Name }
@@ -8,6 +9,8 @@ import ./state { database }
 pub fn add_routes(edit router: http.Router<Text>) {
   // allow(mass-assignment): the whole contract is its sender's to declare.
   router.write("PUT /services/:service/versions/:version", register)
+  router.read("GET /services/:service/versions/:version", show)
+  router.read("GET /versions", list)
 }
 
 // Sending the same contract again succeeds, so that a build can be rerun.
@@ -32,5 +35,26 @@ fn register(
 
     state.contracts.insert((service, version), Frozen.of(contract))
     http.json_of(201, contract)
+  })
+}
+
+fn show(_: SignedIn<Text>, request: Request, service: Name, version: Name) -> Contract {
+  error.found(database.read(request, state => state.contracts.get((service, version)))).value
+}
+
+type PageSize = Int where 1 <= it <= 1_000
+data Wanted is http.Query { service: Name? = none, from: Text = "", limit: PageSize = 200 }
+
+data Listed { service: Text, version: Text }
+data Listing { versions: List<Listed>, next: Text? }
+Listing is Json { writes_null = true }
+
+fn list(_: SignedIn<Text>, request: Request, wanted: Wanted) -> Listing {
+  database.read(request, state => {
+    var rows = state.contracts.all()
+    if wanted.service is some(only) { rows = rows.under(only) }
+    page =
+      rows.page(wanted.from, wanted.limit, ((service, version), _) => Listed { service, version })
+    Listing { versions: page.items, next: page.next }
   })
 }

@@ -1,10 +1,14 @@
 import server/scenarios { anonymous, power_loss, start }
-import ./scenes { manager, with_server }
+import ./scenes { engineer, manager, with_server }
 import ./scenes
 
 with scenarios
 
 const sends_id = `{"sends":{"Order":{"id":{"type":"string"}}}}`
+
+fn read_of(field: Str) -> Text {
+  `{"producer":"orders","message":"Order","type":"string","field":"` + field + `"}`
+}
 
 test "a contract can be sent again, but not changed, even after a power loss" {
   with_server(() => {
@@ -39,10 +43,40 @@ test "a contract that makes no sense is refused" {
       `{"sends":{"Order":{"id":{"type":"integer","choices":["1"]}}}}`,
       `{"reads":[{"message":"Order","field":"id","type":"string"}]}`,
       `{"reads":[{"producer":"a","message":"M","field":"f","type":"number","needs":["1"]}]}`,
+      `{"sends":{"Order":{"buyer":{"type":"object"},"buyer.email":{"type":"string"}}}}`,
+      `{"sends":{"Order":{"tags[]":{"type":"string"},"tags":{"type":"object"}}}}`,
+      `{"reads":[` + read_of("id") + "," + read_of("id") + "]}",
     ] {
       expect scenes.register("orders", "1", contract).status() == 400
     }
 
     expect scenes.register("-orders", "1", sends_id).status() == 404
+  })
+}
+
+test "a version sends and reads at most 1,000 fields" {
+  with_server(() => {
+    for (count, status) in [(1_001, 400), (1_000, 201)] {
+      sends = List.filled_by(count, i => `"M{i}":{"id":{"type":"string"}}`.replace(`{i}`, "{i}"))
+      reads = List.filled_by(count, i => read_of("f{i}"))
+      expect scenes.register("a", "1", `{"sends":{` + sends.join(",") + "}}").status() == status
+      expect scenes.register("b", "1", `{"reads":[` + reads.join(",") + "]}").status() == status
+    }
+  })
+}
+
+test "versions are shown, and listed in pages" {
+  with_server(() => {
+    for (service, version) in [("orders", "1"), ("orders", "2"), ("orders-eu", "1")] {
+      expect scenes.register(service, version, sends_id).status() == 201
+    }
+
+    expect engineer().get("/services/orders/versions/2").text_at("sends.Order.id.type") == "string"
+    expect engineer().get("/services/orders/versions/3").status() == 404
+    expect engineer().get("/versions?service=orders").int_at("versions.size") == 2
+
+    cursor = engineer().get("/versions?limit=2").text_at("next")
+    expect engineer().get("/versions?from={cursor}").body
+      == `{"versions":[{"service":"orders-eu","version":"1"}],"next":null}`
   })
 }
