@@ -77,3 +77,5 @@ pub type Reads = List<Need>
 
 pub data Contract { sends: Sends = Map(), reads: Reads = [] }
 pub Contract is Json
+pub Shape is Json
+pub Need is Json

@@ -1,0 +1,77 @@
+// Whether a field, as its producer sends it, suits a consumer that reads it.
+import ./contract { Choice, FieldType, Need, Shape }
+
+pub type Problem =
+  | producer_not_running
+  | not_sent
+  | wrong_type(FieldType)  // what's sent
+  | may_be_absent
+  | any_text                  // The consumer handles only some values, and the producer lists none.
+  | unhandled_choice(Choice)  // It's sent, and the consumer doesn't handle it.
+  | missing_choice(Choice)    // The consumer needs it, and it isn't sent.
+
+// Returns the first reason why the field would break the consumer, if there is one.
+pub fn mismatch(shape: Shape, need: Need) -> Problem? {
+  claim (result is none) == suits(shape, need)
+
+  is_widened = shape.type is :integer and need.type is :number
+  if shape.type != need.type and not is_widened { return :wrong_type(shape.type) }
+  if shape.optional and not need.optional { return :may_be_absent }
+
+  sent = shape.choices else return if need.handles is none { none } else { :any_text }
+  if need.handles is some(handled) and first_outside(sent, handled) is some(choice) {
+    return :unhandled_choice(choice)
+  }
+
+  if need.needs is some(needed) and first_outside(needed, sent) is some(choice) {
+    return :missing_choice(choice)
+  }
+
+  none
+}
+
+fn first_outside(choices: Set<Choice>, allowed: Set<Choice>) -> Choice? {
+  claim (result is none) == every choice in choices { allowed.has(choice) }
+
+  for choice in choices {
+    if not allowed.has(choice) { return choice }
+  }
+
+  none
+}
+
+// The rule, as README.md gives it.
+pub spec fn suits(shape: Shape, need: Need) -> Bool {
+  (shape.type == need.type or (shape.type is :integer and need.type is :number))
+    and (need.optional or not shape.optional)
+    and (if need.handles is some(handled) {
+      shape.choices is some(sent) and every choice in sent { handled.has(choice) }
+    })
+    and (if need.needs is some(needed) and shape.choices is some(sent) {
+      every choice in needed { sent.has(choice) }
+    })
+}
+
+// What a field can hold in one message.
+pub type Value = absent | text(Choice) | whole_number | fraction | flag | object
+
+spec fn is_allowed(value: Value, type: FieldType, optional: Bool, only: Set<Choice>?) -> Bool {
+  match value {
+    :absent => optional
+    :text(text) => type is :string and (if only is some(choices) { choices.has(text) })
+    :whole_number => type is :integer | :number
+    :fraction => type is :number
+    :flag => type is :boolean
+    :object => type is :object
+  }
+}
+
+// The harm that the rule is there to stop: a consumer gets a value that it can't handle, or waits
+// for one that can never come.
+pub proof fn no_message_surprises_a_consumer(shape: Shape, need: Need, value: Value) {
+  require suits(shape, need)
+
+  spec may_be_sent = is_allowed(value, shape.type, shape.optional, shape.choices)
+  claim if may_be_sent { is_allowed(value, need.type, need.optional, need.handles) }
+  claim if value is :text(text) and need.needs is some(needed) and needed.has(text) { may_be_sent }
+}
