@@ -7,11 +7,13 @@ import server/config
 import server/http
 import server/saved_state
 import ./access
+import ./environments
 import ./state { database }
 import ./versions
 
 fn add_routes(edit router: http.Router<Text>) {
   versions.add_routes(edit router)
+  environments.add_routes(edit router)
   router.health("/healthz", () => true)
 }
 
@@ -23,7 +25,7 @@ fn main() {
   http_config = http.Config {
     max_body: 256 << 10,
     staff_role: access.manager_role,
-    logged_params: ["service", "version"],
+    logged_params: ["environment", "service", "version"],
   }
 
   // Check the settings first, since opening the data may upgrade it, and that can't be undone.

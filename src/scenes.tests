@@ -1,6 +1,8 @@
 // Helpers for tests that run the real server on a simulated network, disk and clock.
+import json
 import server/scenarios { Reply, TestClient, as_user }
 import ./main
+import ./samples
 
 pub fn with_server(scene: fn()) {
   tokens = ["ENGINEER_TOKENS=eve:eve-token-0123456789", "MANAGER_TOKENS=max:max-token-0123456789"]
@@ -16,4 +18,20 @@ pub fn manager() -> TestClient { signed_in("max") }
 
 pub fn register(service: Str, version: Str, contract: Str) -> Reply {
   engineer().put("/services/{service}/versions/{version}", contract)
+}
+
+// See `samples.contract_of` for how the fields are written.
+pub fn publish(service: Str, version: Str, sends: [Str] = [], reads: [Str] = []) {
+  expect register(service, version, json.encode(samples.contract_of(sends, reads))).status() == 201
+}
+
+// `changes` are the members of a JSON object, as in `"orders":"2","legacy":null`.
+pub fn proposal(changes: Str) -> Text { `{"changes":{` + changes + "}}" }
+
+pub fn deploy(changes: Str, environment: Str = "production") -> Reply {
+  manager().post("/environments/{environment}/deployments", proposal(changes))
+}
+
+pub fn running(environment: Str = "production") -> Text {
+  engineer().get("/environments/{environment}").json_at("running")
 }

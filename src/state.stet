@@ -1,23 +1,56 @@
 // The stored data, and the rules that every change to it has to pass.
+import json { Json }
 import server/saved_state { Tx }
 import server/store
+import ./access
 import ./contract { Contract, Name }
+import ./fleet { Fleet, Release }
+
+pub type Environment = testing | production
+pub Environment is Json
 
 pub type State {
   // By service and version.
   pub contracts: store.Table<(Name, Name), Frozen<Contract>> = store.Table(),
+  // The version that runs, by the environment's name and the service.
+  pub running: store.Table<(Text, Name), Name> = store.Table(),
 }
 
 pub State is store.Tables
 
 pub const database = saved_state.Database<State>.new()
 
+pub fn State.release(self, service: Name, version: Name) -> Release? {
+  Release { version, contract: try @contracts.get((service, version)) }
+}
+
+// What runs in this environment, in the order of the services' names.
+pub fn State.running_in(self, environment: Environment) -> Fleet {
+  var found = Fleet()
+  for row in @running.all().under(environment.name) {
+    (_, service) = row.key()
+    found[service] = @release(service, row.value()) else panic("a running version is registered")
+  }
+
+  found
+}
+
 pub State is saved_state.Stored {
   fn rules(before: State, after: State, edit tx: Tx) {
     // A new table won't compile until it's listed here.
-    State { contracts } = after
+    State { contracts, running } = after
 
     are_fixed = contracts.all_changes(before.contracts, (_, was, now) => was is none or now is none)
     tx.guard_rule("a registered contract never changes", are_fixed)
+
+    for environment in Environment.all {
+      is_untouched =
+        running.all_changes(before.running, ((name, _), _, _) => name != environment.name)
+      if is_untouched { continue }
+
+      tx.guard_rule("only a release manager records what runs", tx.role >= access.manager_role)
+      is_safe = fleet.breaks(after.running_in(environment)).is_empty()
+      tx.guard_rule("every running consumer is satisfied", is_safe)
+    }
   }
 }

@@ -1,0 +1,81 @@
+// The routes for recording what runs in each environment, and for asking about it.
+import error
+import json { Json }
+import server/http { Request, Response, SignedIn, Staff }
+import server/verbs { Verbs }
+import ./contract { Name }
+import ./fleet { Changes, Fleet }
+import ./reports { BreakReport, report_break }
+import ./state { database, Environment, State }
+
+pub fn add_routes(edit router: http.Router<Text>) {
+  router.read("GET /environments/:environment", show)
+  router.write("POST /environments/:environment/deployments", record)
+}
+
+data Running is Json { running: Map<Text, Text> }
+
+fn Running.of(releases: Fleet) -> Running {
+  Running {
+    running: Map.of_pairs(releases.map((service, release) => ("{service}", "{release.version}"))),
+  }
+}
+
+fn show(_: SignedIn<Text>, request: Request, environment: Environment) -> Running {
+  database.read(request, state => Running.of(state.running_in(environment)))
+}
+
+// For each service, the version to deploy, or null to stop it.
+data Proposal is Json { changes: Map<Name, Name?> }
+
+// Stopping an unknown service is refused too, or a misspelled name would be judged safe to stop.
+fn look_up(state: State, proposal: Proposal) -> Changes {
+  var changes = Changes()
+  for service, wanted in proposal.changes {
+    if wanted is some(version) {
+      changes[service] = state.release(service, version) else fail unregistered(service)
+    } else {
+      if state.contracts.count_under(service) == 0 { fail unregistered(service) }
+      changes[service] = none
+    }
+  }
+
+  changes
+}
+
+fn unregistered(service: Str) -> error.Error {
+  error.with_field(
+    error.new(422, "That isn't registered.", code: "not_registered"),
+    "changes.{service}",
+  )
+}
+
+data Refusal is Json { error: Text, message: Text, breaks: List<BreakReport> }
+
+// The changes are recorded together, so only the state that they lead to is judged.
+fn record(
+  caller: Staff<Text>,
+  request: Request,
+  environment: Environment,
+  proposal: Proposal,
+) -> Response {
+  database.write(request, caller, (state, _) => {
+    after = fleet.changed(state.running_in(environment), look_up(state, proposal))
+    breaks = fleet.breaks(after).map(report_break)
+    if not breaks.is_empty() {
+      refusal = Refusal { error: "breaks_consumers", message: "Nothing was recorded.", breaks }
+      return http.json(409, json.encode(refusal))
+    }
+
+    for service, wanted in proposal.changes {
+      key = (environment.name, service)
+      if wanted is some(version) {
+        state.running.put(key, version)
+      } else {
+        state.running.remove(key)
+      }
+    }
+
+    http.json_of(200, Running.of(after))
+  })
+}

@@ -1,0 +1,79 @@
+import tasks
+import server/scenarios { power_loss, start }
+import ./scenes { deploy, engineer, proposal, publish, running }
+
+with scenarios
+
+// Production runs orders 1 and billing 1, which reads the field that orders 2 drops.
+fn with_shop(scene: fn()) {
+  scenes.with_server(() => {
+    publish("orders", "1", sends: ["id", "total", "fax"])
+    publish("orders", "2", sends: ["id", "cents"])
+    publish("billing", "1", reads: ["orders.id", "orders.total"])
+    publish("billing", "2", reads: ["orders.id"])
+    expect deploy(`"orders":"1","billing":"1"`).status() == 200
+    scene()
+  })
+}
+
+test "a breaking deployment is refused, names the field and records nothing" {
+  with_shop(() => {
+    refusal = deploy(`"orders":"2"`)
+    expect refusal.status() == 409
+    expect refusal.json_at("breaks")
+      == `[{"consumer":"billing","version":"1","producer":"orders","message":"Event",`
+        + `"field":"total","problem":"not_sent","detail":"it wouldn't be sent"}]`
+    expect running() == `{"billing":"1","orders":"1"}`
+  })
+}
+
+test "a consumer blocks a change only where it runs, and only while it does" {
+  with_shop(() => {
+    expect deploy(`"orders":"2"`, "testing").status() == 200
+    expect deploy(`"billing":"1"`, "testing").text_at("breaks.0.field") == "total"
+    expect deploy(`"billing":null`).status() == 200
+    expect deploy(`"orders":"2"`).status() == 200
+    expect running() == `{"orders":"2"}` and running("testing") == `{"orders":"2"}`
+  })
+}
+
+test "a misspelled version, service or environment is refused" {
+  with_shop(() => {
+    for (changes, field) in [
+      (`"orders":"9"`, "changes.orders"),
+      (`"biling":null`, "changes.biling"),
+    ] {
+      refusal = deploy(changes)
+      expect refusal.status() == 422 and refusal.text_at("field") == field
+    }
+
+    expect deploy(`"orders":"1","orders":"2"`).status() == 400
+    expect deploy(`"orders":"2"`, "prod").status() == 404
+  })
+}
+
+test "an engineer can't record a deployment" {
+  with_shop(() => {
+    path = "/environments/production/deployments"
+    expect engineer().post(path, proposal(`"billing":null`)).status() == 403
+  })
+}
+
+test "of two deployments that are each safe alone, only one is recorded" {
+  with_shop(() => {
+    expect deploy(`"billing":"2"`).status() == 200
+    rivals = [`"billing":"1"`, `"orders":"2"`]
+    statuses = simulate(only: [], () => tasks.map(rivals, changes => deploy(changes).status()))
+    expect statuses.sorted() == [200, 409]
+  })
+}
+
+test "whatever fails, a deployment is recorded whole or not at all, and kept once acknowledged" {
+  with_shop(() => {
+    reply = simulate(() => deploy(`"orders":"2","billing":"2"`))
+    power_loss()
+    start([])
+    expect running() == `{"billing":"2","orders":"2"}`
+      or (running() == `{"billing":"1","orders":"1"}` and reply.end is not :status(200))
+  })
+}
