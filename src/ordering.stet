@@ -1,0 +1,62 @@
+// Puts steps in an order in which each comes after those that it waits for.
+import ./contract { Name }
+
+// For each step, the steps that have to come before it.
+pub type Waits = Map<Name, Set<Name>>
+
+// Returns as many steps as can be taken. Those that are left out wait on a cycle. Of the steps that
+// are ready, the one that's listed first goes first.
+pub fn in_order(waits: Waits) -> List<Name> {
+  claim every at, step in result { waits.has(step) and not result[..at].has(step) }
+  claim every at, step in result {
+    every first in waits[step] { result[..at].has(first) }
+  }
+
+  claim every step, firsts in waits {
+    result.has(step) or any first in firsts { not result.has(first) }
+  }
+
+  var left = copy waits, done = List<Name>()
+  loop {
+    invariant every at, step in done { waits.has(step) and not done[..at].has(step) }
+    invariant every at, step in done {
+      every first in waits[step] { done[..at].has(first) }
+    }
+
+    invariant every step: Name { left.has(step) == (waits.has(step) and not done.has(step)) }
+    invariant every step, firsts in left {
+      every first: Name {
+        firsts.has(first) == (waits[step].has(first) and not done.has(first))
+      }
+    }
+
+    step = first_ready(left) else return done
+    cross_off(edit left, step)
+    done.push(step)
+  }
+}
+
+fn first_ready(waits: Waits) -> Name? {
+  claim if result is some(step) { waits.has(step) and waits[step].is_empty() }
+  claim if result is none {
+    every _, firsts in waits { not firsts.is_empty() }
+  }
+
+  for step, firsts in waits {
+    if firsts.is_empty() { return step }
+  }
+
+  none
+}
+
+fn cross_off(edit waits: Waits, done: Name) {
+  claim every step: Name { waits.has(step) == ((old waits).has(step) and step != done) }
+  claim every step, firsts in waits {
+    every first: Name {
+      firsts.has(first) == ((old waits)[step].has(first) and first != done)
+    }
+  }
+
+  waits.retain((step, _) => step != done)
+  for _, edit firsts in waits { firsts.swap_remove(done) }
+}
