@@ -1,0 +1,221 @@
+// Finds an order for a set of changes in which no step breaks a running consumer.
+//
+// A need involves just two services, its consumer and its producer. If all is well before and after
+// the changes, it can only go unmet while one of the two has changed and the other hasn't. So each
+// need says at most which of a pair goes first, and an order is safe exactly when it follows them
+// all.
+import ./contract { Name }
+import ./fleet {
+  Break, Changes, Fleet, Release, are_the_breaks, changed, is_met, is_satisfied, unmet_needs,
+}
+import ./ordering { Waits }
+
+pub type Plan =
+  | ordered(List<Name>)
+  | blocked(List<Break>)  // These consumers break once every change is made.
+  | deadlocked            // All is well at the end, but some steps wait for each other.
+
+pub fn make(before: Fleet, changes: Changes) -> Plan {
+  require fleet.breaks(before).is_empty()
+
+  spec goal = changed(before, changes)
+  claim (result is :blocked(_)) == not is_satisfied(goal)
+  claim if result is :blocked(found) { are_the_breaks(found, goal, goal) }
+  claim if result is :ordered(order) {
+    has_each_once(order, changes) and is_safe_order(before, goal, order)
+  }
+
+  claim if result is :deadlocked {
+    every order: List<Name> {
+      not (has_each_once(order, changes) and is_safe_order(before, goal, order))
+    }
+  }
+
+  after = changed(before, changes)
+  found = fleet.breaks(after)
+  if not found.is_empty() { return :blocked(found) }
+
+  waits = waits_between(before, after, changes)
+  order = ordering.in_order(waits)
+  if changes.all((service, _) => order.has(service)) {
+    proof following_waits_is_safe(before, after, changes, waits, order)
+    return :ordered(order)
+  }
+
+  prove every other: List<Name> {
+    not (has_each_once(other, changes) and is_safe_order(before, after, other))
+  } by {
+    stuck_steps_have_no_order(before, after, changes, waits, order, other)
+  }
+
+  :deadlocked
+}
+
+fn waits_between(before: Fleet, after: Fleet, changes: Changes) -> Waits {
+  claim are_the_waits(result, before, after, changes)
+
+  new_consumers = clashing_pairs(after, before)
+  old_consumers = clashing_pairs(before, after)
+  var waits = Waits()
+  for step, _ in changes {
+    invariant every each: Name {
+      waits.has(each) == (changes.has(each) and not _rest.has(each))
+    }
+
+    invariant every each, firsts in waits {
+      every first: Name {
+        firsts.has(first) == (changes.has(first) and must_wait(before, after, each, first))
+      }
+    }
+
+    var firsts = Set<Name>()
+    for first, _ in changes {
+      invariant every each: Name {
+        firsts.has(each)
+          == (changes.has(each) and not _rest.has(each) and must_wait(before, after, step, each))
+      }
+
+      is_clash = new_consumers.has((step, first)) or old_consumers.has((first, step))
+
+      // A service that reads its own messages changes on both sides at once.
+      if is_clash and first != step { firsts.add(first) }
+    }
+
+    waits[step] = firsts
+  }
+
+  waits
+}
+
+// Each of `consumers`, paired with each of `producers` that would break it.
+fn clashing_pairs(consumers: Fleet, producers: Fleet) -> Set<(Name, Name)> {
+  claim every consumer: Name {
+    every producer: Name {
+      result.has((consumer, producer)) == clashes(consumers, consumer, producers, producer)
+    }
+  }
+
+  Set.of(unmet_needs(consumers, producers).map(found => (found.consumer, found.need().producer)))
+}
+
+spec fn has_each_once(order: [Name], changes: Changes) -> Bool {
+  (every at, service in order { changes.has(service) and not order[..at].has(service) })
+    and every service, _ in changes { order.has(service) }
+}
+
+spec fn is_safe_order(before: Fleet, after: Fleet, order: [Name]) -> Bool {
+  every count in 0..=order.size { is_safe_midway(before, after, order[..count]) }
+}
+
+// Whether every running consumer is satisfied when only the services in `done` have changed.
+spec fn is_safe_midway(before: Fleet, after: Fleet, done: [Name]) -> Bool {
+  every consumer: Name {
+    if midway(before, after, done, consumer) is some(release) {
+      every need in release.contract.reads {
+        is_met(need, midway(before, after, done, need.producer))
+      }
+    }
+  }
+}
+
+spec fn midway(before: Fleet, after: Fleet, done: [Name], service: Name) -> Release? {
+  if done.has(service) { after.get(service) } else { before.get(service) }
+}
+
+// Whether `consumer`, as it is in `consumers`, would be broken by `producer`, as it is in
+// `producers`.
+spec fn clashes(consumers: Fleet, consumer: Name, producers: Fleet, producer: Name) -> Bool {
+  consumers.get(consumer) is some(release) and any need in release.contract.reads {
+    need.producer == producer and not is_met(need, producers.get(producer))
+  }
+}
+
+spec fn must_wait(before: Fleet, after: Fleet, step: Name, first: Name) -> Bool {
+  step != first and (clashes(after, step, before, first) or clashes(before, first, after, step))
+}
+
+spec fn are_the_waits(waits: Waits, before: Fleet, after: Fleet, changes: Changes) -> Bool {
+  (every step: Name { waits.has(step) == changes.has(step) }) and every step, firsts in waits {
+    every first: Name {
+      firsts.has(first) == (changes.has(first) and must_wait(before, after, step, first))
+    }
+  }
+}
+
+proof fn following_waits_is_safe(
+  before: Fleet,
+  after: Fleet,
+  changes: Changes,
+  waits: Waits,
+  order: [Name],
+) {
+  require is_satisfied(before), is_satisfied(after), are_the_waits(waits, before, after, changes)
+  require every service: Name {
+    changes.has(service) or identical(after.get(service), before.get(service))
+  }
+
+  require every at, step in order {
+    waits.has(step) and every first in waits[step] { order[..at].has(first) }
+  }
+
+  claim is_safe_order(before, after, order)
+
+  prove every count in 0..=order.size { is_safe_midway(before, after, order[..count]) } by {
+    prove every at in 0..count {
+      every first in waits[order[at]] { order[..count].has(first) }
+    }
+
+    safe_if_nobody_waits(before, after, changes, order[..count])
+  }
+}
+
+proof fn safe_if_nobody_waits(before: Fleet, after: Fleet, changes: Changes, done: [Name]) {
+  require is_satisfied(before), is_satisfied(after)
+  require every service: Name {
+    changes.has(service) or identical(after.get(service), before.get(service))
+  }
+
+  require every step in done {
+    every first, _ in changes { done.has(first) or not must_wait(before, after, step, first) }
+  }
+
+  claim is_safe_midway(before, after, done)
+}
+
+// In any order, the first of the stuck steps goes ahead of one that it waits for.
+proof fn stuck_steps_have_no_order(
+  before: Fleet,
+  after: Fleet,
+  changes: Changes,
+  waits: Waits,
+  free: [Name],
+  order: [Name],
+) {
+  require are_the_waits(waits, before, after, changes)
+  require any step, _ in changes { not free.has(step) }
+  require every step, firsts in waits {
+    free.has(step) or any first in firsts { not free.has(first) }
+  }
+
+  claim not (has_each_once(order, changes) and is_safe_order(before, after, order))
+
+  if has_each_once(order, changes) and order.find_where(step => not free.has(step)) is some(at) {
+    prove every first in waits[order[at]] {
+      free.has(first) or not is_safe_midway(before, after, order[..at + 1])
+    } by {
+      unsafe_if_somebody_waits(before, after, order[..at + 1], order[at], first)
+    }
+  }
+}
+
+proof fn unsafe_if_somebody_waits(
+  before: Fleet,
+  after: Fleet,
+  done: [Name],
+  step: Name,
+  first: Name,
+) {
+  claim if must_wait(before, after, step, first) and done.has(step) and not done.has(first) {
+    not is_safe_midway(before, after, done)
+  }
+}
