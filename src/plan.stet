@@ -4,6 +4,7 @@
 // the changes, it can only go unmet while one of the two has changed and the other hasn't. So each
 // need says at most which of a pair goes first, and an order is safe exactly when it follows them
 // all.
+import graph
 import ./contract { Name }
 import ./fleet {
   Break, Changes, Fleet, Release, are_the_breaks, changed, is_met, is_satisfied, unmet_needs,
@@ -12,8 +13,11 @@ import ./ordering { Waits }
 
 pub type Plan =
   | ordered(List<Name>)
-  | blocked(List<Break>)  // These consumers break once every change is made.
-  | deadlocked            // All is well at the end, but some steps wait for each other.
+  | blocked(List<Break>)        // These consumers break once every change is made.
+  | deadlocked(List<Conflict>)  // All is well at the end, but some steps wait for each other.
+
+// Taking `step` before `first` causes the break.
+pub data Conflict { step: Name, first: Name, reason: Break }
 
 pub fn make(before: Fleet, changes: Changes) -> Plan {
   require fleet.breaks(before).is_empty()
@@ -25,7 +29,7 @@ pub fn make(before: Fleet, changes: Changes) -> Plan {
     has_each_once(order, changes) and is_safe_order(before, goal, order)
   }
 
-  claim if result is :deadlocked {
+  claim if result is :deadlocked(_) {
     every order: List<Name> {
       not (has_each_once(order, changes) and is_safe_order(before, goal, order))
     }
@@ -48,7 +52,40 @@ pub fn make(before: Fleet, changes: Changes) -> Plan {
     stuck_steps_have_no_order(before, after, changes, waits, order, other)
   }
 
-  :deadlocked
+  :deadlocked(conflicts(before, after, waits))
+}
+
+// Explains a deadlock by the waits that are on a cycle, and not those that are merely held up by
+// one.
+fn conflicts(before: Fleet, after: Fleet, waits: Waits) -> List<Conflict> {
+  var edges = List<(Int, Int)>()
+  for step, firsts in waits {
+    for first in firsts { edges.push((position(waits, step), position(waits, first))) }
+  }
+
+  var cycle_of = Map<Name, Int>()
+  for cycle, members in graph.strongly_connected_components(
+    List.filled_by(waits.size, at => at),
+    edges,
+  ) {
+    for member in members { cycle_of[waits.key_at(member)] = cycle }
+  }
+
+  var found = List<Conflict>()
+  for reason in take unmet_needs(after, before) {
+    found.push(Conflict { step: reason.consumer, first: reason.need().producer, reason })
+  }
+
+  for reason in take unmet_needs(before, after) {
+    found.push(Conflict { step: reason.need().producer, first: reason.consumer, reason })
+  }
+
+  found.retain(each => each.step != each.first and cycle_of[each.step] == cycle_of[each.first])
+  found
+}
+
+fn position(waits: Waits, step: Name) -> Int {
+  waits.position(step) else panic("only steps are waited for")
 }
 
 fn waits_between(before: Fleet, after: Fleet, changes: Changes) -> Waits {
