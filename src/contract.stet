@@ -45,7 +45,7 @@ pub data Need {
     "handles and needs are for the type string"
 
 // The same field, whichever version sends or reads it.
-pub data FieldId { producer: Text, message: Text, field: Text }
+pub data FieldId { producer: Name, message: Name, field: FieldName }
 
 pub fn Need.field_id(self) -> FieldId {
   FieldId { producer: @producer, message: @message, field: @field }

@@ -3,13 +3,15 @@ import error
 import json { Json }
 import server/http { Request, Response, SignedIn, Staff }
 import server/verbs { Verbs }
-import ./contract { Name }
+import ./contract { FieldId, Name }
 import ./fleet { Changes, Fleet }
 import ./reports { BreakReport, report_break }
 import ./state { database, Environment, State }
+import ./usage
 
 pub fn add_routes(edit router: http.Router<Text>) {
   router.read("GET /environments/:environment", show)
+  router.read("GET /environments/:environment/unused", list_unused)
   router.write("POST /environments/:environment/deployments", record)
 }
 
@@ -23,6 +25,15 @@ fn Running.of(releases: Fleet) -> Running {
 
 fn show(_: SignedIn<Text>, request: Request, environment: Environment) -> Running {
   database.read(request, state => Running.of(state.running_in(environment)))
+}
+
+data Unused is Json { unused: List<FieldId> }
+
+fn list_unused(_: SignedIn<Text>, request: Request, environment: Environment) -> Unused {
+  database.read(request, state => {
+    running = state.running_in(environment)
+    Unused { unused: usage.unused(running, running) }
+  })
 }
 
 // For each service, the version to deploy, or null to stop it.

@@ -77,3 +77,19 @@ test "whatever fails, a deployment is recorded whole or not at all, and kept onc
       or (running() == `{"billing":"1","orders":"1"}` and reply.end is not :status(200))
   })
 }
+
+fn unused(environment: Str) -> List<Text> {
+  reply = engineer().get("/environments/{environment}/unused")
+  List.filled_by(reply.int_at("unused.size"), at => reply.text_at("unused.{at}.field"))
+}
+
+test "a field is unused once its last reader in that environment has gone" {
+  with_shop(() => {
+    expect engineer().get("/environments/production/unused").body
+      == `{"unused":[{"producer":"orders","message":"Event","field":"fax"}]}`
+    expect deploy(`"orders":"1"`, "testing").status() == 200
+    expect unused("testing") == ["id", "total", "fax"]
+    expect deploy(`"billing":"2"`).status() == 200
+    expect unused("production") == ["total", "fax"]
+  })
+}

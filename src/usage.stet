@@ -1,0 +1,84 @@
+// Who reads a field, and which fields nobody reads.
+import ./contract { FieldId, Name, Need, Sends }
+import ./fleet { Fleet }
+
+// The fields that are sent in `after`, and that no consumer declares in either `before` or `after`.
+// To ask about what runs now, pass the same fleet twice.
+pub fn unused(before: Fleet, after: Fleet) -> List<FieldId> {
+  claim every id: FieldId {
+    result.has(id) == (is_sent(after, id) and not is_read(before, id) and not is_read(after, id))
+  }
+
+  read_before = fields_read(before)
+  read_after = fields_read(after)
+  var ids = fields_sent(after)
+  ids.retain(id => not read_before.has(id) and not read_after.has(id))
+  ids
+}
+
+fn fields_sent(running: Fleet) -> List<FieldId> {
+  claim every id: FieldId { result.has(id) == is_sent(running, id) }
+
+  var ids = List<FieldId>()
+  for producer, release in running {
+    invariant every id: FieldId {
+      ids.has(id) == (is_sent(running, id) and not _rest.has(id.producer))
+    }
+
+    ids.append(fields_sent_by(producer, release.contract.sends))
+  }
+
+  ids
+}
+
+fn fields_sent_by(producer: Name, sends: Sends) -> List<FieldId> {
+  claim every id: FieldId {
+    result.has(id) == (id.producer == producer and lists(sends, id))
+  }
+
+  var ids = List<FieldId>()
+  for message, fields in sends {
+    invariant every id: FieldId {
+      ids.has(id) == (id.producer == producer and lists(sends, id) and not _rest.has(id.message))
+    }
+
+    ids.append(fields.keys().map(field => FieldId { producer, message, field }))
+  }
+
+  ids
+}
+
+fn fields_read(running: Fleet) -> Set<FieldId> {
+  claim every id: FieldId { result.has(id) == is_read(running, id) }
+
+  var ids = Set<FieldId>()
+  for _, release in running {
+    invariant every id: FieldId {
+      ids.has(id) == any consumer, done in running {
+        not _rest.has(consumer) and declares(done.contract.reads, id)
+      }
+    }
+
+    ids.extend(release.contract.reads.map(need => need.field_id()))
+  }
+
+  ids
+}
+
+spec fn is_sent(running: Fleet, id: FieldId) -> Bool {
+  running.get(id.producer) is some(release) and lists(release.contract.sends, id)
+}
+
+spec fn lists(sends: Sends, id: FieldId) -> Bool {
+  sends.get(id.message) is some(fields) and fields.has(id.field)
+}
+
+spec fn is_read(running: Fleet, id: FieldId) -> Bool {
+  any _, release in running { declares(release.contract.reads, id) }
+}
+
+spec fn declares(reads: [Need], id: FieldId) -> Bool {
+  any need in reads {
+    need.producer == id.producer and need.message == id.message and need.field == id.field
+  }
+}
