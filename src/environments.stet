@@ -5,13 +5,15 @@ import server/http { Request, Response, SignedIn, Staff }
 import server/verbs { Verbs }
 import ./contract { FieldId, Name }
 import ./fleet { Changes, Fleet }
-import ./reports { BreakReport, report_break }
+import ./plan
+import ./reports { BreakReport, PlanReport, report_break, report_plan }
 import ./state { database, Environment, State }
 import ./usage
 
 pub fn add_routes(edit router: http.Router<Text>) {
   router.read("GET /environments/:environment", show)
   router.read("GET /environments/:environment/unused", list_unused)
+  router.read("POST /environments/:environment/plan", make_plan)
   router.write("POST /environments/:environment/deployments", record)
 }
 
@@ -59,6 +61,20 @@ fn unregistered(service: Str) -> error.Error {
     error.new(422, "That isn't registered.", code: "not_registered"),
     "changes.{service}",
   )
+}
+
+fn make_plan(
+  _: SignedIn<Text>,
+  request: Request,
+  environment: Environment,
+  proposal: Proposal,
+) -> PlanReport {
+  database.read(request, state => {
+    running = state.running_in(environment)
+    changes = look_up(state, proposal)
+    unused = usage.unused(running, fleet.changed(running, changes))
+    report_plan(plan.make(running, changes), changes, unused)
+  })
 }
 
 data Refusal is Json { error: Text, message: Text, breaks: List<BreakReport> }

@@ -1,7 +1,8 @@
 // How findings are written in replies.
 import json { Json }
-import ./compatibility { Problem }
-import ./fleet { Break }
+import ./contract { FieldId }
+import ./fleet { Break, Changes }
+import ./plan { Plan }
 
 pub data BreakReport is Json {
   consumer: Text,
@@ -33,5 +34,45 @@ pub fn report_break(found: Break) -> BreakReport {
     field: need.field,
     problem,
     detail,
+  }
+}
+
+pub type Verdict = safe | breaks_consumers | no_safe_order
+
+// The version is null for a step that stops the service.
+pub data Step { service: Text, version: Text? }
+pub Step is Json { writes_null = true }
+
+// Taking `step` before `before` causes the break.
+pub data ConflictReport is Json { step: Text, before: Text, breaks: BreakReport }
+
+pub data PlanReport is Json {
+  verdict: Verdict,
+  order: List<Step> = [],
+  breaks: List<BreakReport> = [],
+  conflicts: List<ConflictReport> = [],
+  unused: List<FieldId>,
+}
+
+pub fn report_plan(plan: Plan, changes: Changes, take unused: List<FieldId>) -> PlanReport {
+  match plan {
+    :ordered(services) => {
+      order = services.map(service => Step { service, version: changes[service]?.version })
+      PlanReport { verdict: :safe, order, unused }
+    }
+    :blocked(found) => PlanReport {
+      verdict: :breaks_consumers,
+      breaks: found.map(report_break),
+      unused,
+    }
+    :deadlocked(found) => {
+      conflicts = found.map(each => ConflictReport {
+        step: each.step,
+        before: each.first,
+        breaks: report_break(each.reason),
+      })
+
+      PlanReport { verdict: :no_safe_order, conflicts, unused }
+    }
   }
 }

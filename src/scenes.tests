@@ -35,3 +35,7 @@ pub fn deploy(changes: Str, environment: Str = "production") -> Reply {
 pub fn running(environment: Str = "production") -> Text {
   engineer().get("/environments/{environment}").json_at("running")
 }
+
+pub fn ask_plan(changes: Str, environment: Str = "production") -> Reply {
+  engineer().post("/environments/{environment}/plan", proposal(changes))
+}
