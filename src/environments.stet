@@ -3,7 +3,7 @@ import error
 import json { Json }
 import server/http { Request, Response, SignedIn, Staff }
 import server/verbs { Verbs }
-import ./contract { FieldId, Name }
+import ./contract { FieldId, FieldName, Name }
 import ./fleet { Changes, Fleet }
 import ./plan
 import ./reports { BreakReport, PlanReport, report_break, report_plan }
@@ -12,6 +12,7 @@ import ./usage
 
 pub fn add_routes(edit router: http.Router<Text>) {
   router.read("GET /environments/:environment", show)
+  router.read("GET /environments/:environment/readers", list_readers)
   router.read("GET /environments/:environment/unused", list_unused)
   router.read("POST /environments/:environment/plan", make_plan)
   router.write("POST /environments/:environment/deployments", record)
@@ -27,6 +28,27 @@ fn Running.of(releases: Fleet) -> Running {
 
 fn show(_: SignedIn<Text>, request: Request, environment: Environment) -> Running {
   database.read(request, state => Running.of(state.running_in(environment)))
+}
+
+data AskedField is http.Query { producer: Name, message: Name, field: FieldName }
+data Reader { consumer: Text, version: Text }
+data Readers is Json { readers: List<Reader> }
+
+fn list_readers(
+  _: SignedIn<Text>,
+  request: Request,
+  environment: Environment,
+  asked: AskedField,
+) -> Readers {
+  database.read(request, state => {
+    running = state.running_in(environment)
+    id = FieldId { producer: asked.producer, message: asked.message, field: asked.field }
+    consumers = usage.readers(running, id)
+      else fail error.new(404, "Nothing that runs there sends that field.", code: "not_sent")
+    Readers {
+      readers: consumers.map(consumer => Reader { consumer, version: running[consumer].version }),
+    }
+  })
 }
 
 data Unused is Json { unused: List<FieldId> }

@@ -133,3 +133,12 @@ test "changes that have no safe order are explained, and can be recorded togethe
     expect deploy(`"orders":"2","billing":"3"`).status() == 200
   })
 }
+
+test "a field's readers are those that run, and a misspelled field isn't taken for an unread one" {
+  with_shop(() => {
+    path = "/environments/production/readers?producer=orders&message=Event&field="
+    expect engineer().get("{path}id").body == `{"readers":[{"consumer":"billing","version":"1"}]}`
+    expect engineer().get("{path}fax").body == `{"readers":[]}`
+    expect engineer().get("{path}totl").status() == 404
+  })
+}

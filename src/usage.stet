@@ -16,6 +16,25 @@ pub fn unused(before: Fleet, after: Fleet) -> List<FieldId> {
   ids
 }
 
+// The running consumers that declare a field, or none if nothing that runs sends it. Otherwise a
+// misspelled field would seem to have no readers.
+pub fn readers(running: Fleet, id: FieldId) -> List<Name>? {
+  claim (result is not none) == is_sent(running, id)
+  claim if result is some(found) {
+    every service: Name {
+      found.has(service)
+        == (running.get(service) is some(release) and declares(release.contract.reads, id))
+    }
+  }
+
+  producer = try running.get(id.producer)
+  fields = try producer.contract.sends.get(id.message)
+  if not fields.has(id.field) { return none }
+
+  running.keys()
+    .filter(service => running[service].contract.reads.any(need => need.field_id() == id))
+}
+
 fn fields_sent(running: Fleet) -> List<FieldId> {
   claim every id: FieldId { result.has(id) == is_sent(running, id) }
 
