@@ -24,6 +24,10 @@ pub fn State.release(self, service: Name, version: Name) -> Release? {
   Release { version, contract: try @contracts.get((service, version)) }
 }
 
+pub fn State.is_running(self, service: Name, version: Name) -> Bool {
+  Environment.all.any(environment => @running.get((environment.name, service)) == version)
+}
+
 // What runs in this environment, in the order of the services' names.
 pub fn State.running_in(self, environment: Environment) -> Fleet {
   var found = Fleet()
@@ -42,6 +46,12 @@ pub State is saved_state.Stored {
 
     are_fixed = contracts.all_changes(before.contracts, (_, was, now) => was is none or now is none)
     tx.guard_rule("a registered contract never changes", are_fixed)
+
+    are_kept = contracts.all_changes(before.contracts, ((service, version), _, now) => {
+      now is not none or not after.is_running(service, version)
+    })
+
+    tx.guard_rule("a running version is never removed", are_kept)
 
     for environment in Environment.all {
       is_untouched =

@@ -33,3 +33,9 @@ test "only a release manager records what runs" {
   expect broken_rule(state => state.running.remove(("production", "billing")), role: 0)
     == "only a release manager records what runs"
 }
+
+test "a running version is never removed" {
+  expect broken_rule(state => state.contracts.remove(("orders", "1")))
+    == "a running version is never removed"
+  expect broken_rule(state => state.contracts.remove(("orders", "2"))) is none
+}

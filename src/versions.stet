@@ -1,7 +1,7 @@
 // The routes for registering what each version of a service sends and reads.
 import error
 import json { Json }
-import server/http { Request, Response, SignedIn }
+import server/http { Request, Response, SignedIn, Staff }
 import server/verbs { Verbs }
 import ./contract { Contract, Name }
 import ./state { database }
@@ -9,6 +9,7 @@ import ./state { database }
 pub fn add_routes(edit router: http.Router<Text>) {
   // allow(mass-assignment): the whole contract is its sender's to declare.
   router.write("PUT /services/:service/versions/:version", register)
+  router.write("DELETE /services/:service/versions/:version", remove)
   router.read("GET /services/:service/versions/:version", show)
   router.read("GET /versions", list)
 }
@@ -35,6 +36,18 @@ fn register(
 
     state.contracts.insert((service, version), Frozen.of(contract))
     http.json_of(201, contract)
+  })
+}
+
+fn remove(caller: Staff<Text>, request: Request, service: Name, version: Name) -> Response {
+  database.write(request, caller, (state, _) => {
+    if not state.contracts.has((service, version)) { fail error.not_found() }
+    if state.is_running(service, version) {
+      fail error.conflict("That version is running.", code: "version_running")
+    }
+
+    state.contracts.remove((service, version))
+    http.empty(204)
   })
 }
 

@@ -1,5 +1,6 @@
+import tasks
 import server/scenarios { anonymous, power_loss, start }
-import ./scenes { engineer, manager, with_server }
+import ./scenes { deploy, engineer, manager, with_server }
 import ./scenes
 
 with scenarios
@@ -78,5 +79,32 @@ test "versions are shown, and listed in pages" {
     cursor = engineer().get("/versions?limit=2").text_at("next")
     expect engineer().get("/versions?from={cursor}").body
       == `{"versions":[{"service":"orders-eu","version":"1"}],"next":null}`
+  })
+}
+
+test "a manager can remove a version once it runs nowhere" {
+  with_server(() => {
+    path = "/services/orders/versions/1"
+    scenes.publish("orders", "1")
+    expect deploy(`"orders":"1"`, "testing").status() == 200
+    expect manager().delete(path).text_at("error") == "version_running"
+    expect deploy(`"orders":null`, "testing").status() == 200
+    expect engineer().delete(path).status() == 403
+    expect manager().delete(path).status() == 204
+    expect manager().delete(path).status() == 404
+  })
+}
+
+test "a version that's removed and deployed at once is only one of the two" {
+  with_server(() => {
+    scenes.publish("orders", "1")
+    statuses = simulate(
+      only: [],
+      () => tasks.all(
+        () => manager().delete("/services/orders/versions/1").status(),
+        () => deploy(`"orders":"1"`).status(),
+      ),
+    )
+    expect statuses is (204, 422) | (409, 200)
   })
 }
