@@ -6,16 +6,21 @@ import server/verbs { Verbs }
 import ./contract { FieldId, FieldName, Name }
 import ./fleet { Changes, Fleet }
 import ./plan
-import ./reports { BreakReport, PlanReport, report_break, report_plan }
+import ./reports { BreakReport, report_break, report_plan }
 import ./state { database, Environment, State }
 import ./usage
 
 pub fn add_routes(edit router: http.Router<Text>) {
   router.read("GET /environments/:environment", show)
   router.read("GET /environments/:environment/readers", list_readers)
-  router.read("GET /environments/:environment/unused", list_unused)
-  router.read("POST /environments/:environment/plan", make_plan)
-  router.write("POST /environments/:environment/deployments", record)
+
+  // These replies can name every field in the environment. The reads write their JSON inside
+  // `database.read`, where it doesn't hold up other requests.
+  router.with(http.Options { memory: 2 << 30, cpu: 5s }, large => {
+    large.read("GET /environments/:environment/unused", list_unused)
+    large.read("POST /environments/:environment/plan", make_plan)
+    large.write("POST /environments/:environment/deployments", record)
+  })
 }
 
 data Running is Json { running: Map<Text, Text> }
@@ -53,10 +58,10 @@ fn list_readers(
 
 data Unused is Json { unused: List<FieldId> }
 
-fn list_unused(_: SignedIn<Text>, request: Request, environment: Environment) -> Unused {
+fn list_unused(_: SignedIn<Text>, request: Request, environment: Environment) -> Response {
   database.read(request, state => {
     running = state.running_in(environment)
-    Unused { unused: usage.unused(running, running) }
+    http.json_of(200, Unused { unused: usage.unused(running, running) })
   })
 }
 
@@ -90,12 +95,12 @@ fn make_plan(
   request: Request,
   environment: Environment,
   proposal: Proposal,
-) -> PlanReport {
+) -> Response {
   database.read(request, state => {
     running = state.running_in(environment)
     changes = look_up(state, proposal)
     unused = usage.unused(running, fleet.changed(running, changes))
-    report_plan(plan.make(running, changes), changes, unused)
+    http.json_of(200, report_plan(plan.make(running, changes), changes, unused))
   })
 }
 

@@ -1,0 +1,4 @@
+#!/bin/sh
+# Half a million reads. Run it in an empty folder, with the built server in PROGRAM and a free PORT.
+set -e
+"$(dirname "$0")/../test/large.py" 500
