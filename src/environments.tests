@@ -142,3 +142,42 @@ test "a field's readers are those that run, and a misspelled field isn't taken f
     expect engineer().get("{path}totl").status() == 404
   })
 }
+
+test "a refusal says what's wrong with each field" {
+  scenes.with_server(() => {
+    sends = """
+      \{"sends":\{"Order":\{
+        "total":\{"type":"number"},
+        "email":\{"type":"string","optional":true},
+        "country":\{"type":"string"},
+        "status":\{"type":"string","choices":["new","held"]},
+        "method":\{"type":"string","choices":["card"]}}}}
+      """
+    order = `{"producer":"orders","message":"Order",`
+    reads = [
+      order + `"field":"total","type":"integer"}`,
+      order + `"field":"email","type":"string"}`,
+      order + `"field":"country","type":"string","handles":["NZ"]}`,
+      order + `"field":"status","type":"string","handles":["new"]}`,
+      order + `"field":"method","type":"string","needs":["cash"]}`,
+      `{"producer":"orders","message":"Refund","field":"total","type":"number","optional":true}`,
+      `{"producer":"stock","message":"Order","field":"total","type":"number"}`,
+    ]
+    expect scenes.register("orders", "1", sends).status() == 201
+    expect scenes.register("billing", "1", `{"reads":[` + reads.join(",") + "]}").status() == 201
+
+    refusal = deploy(`"orders":"1","billing":"1"`)
+    expect List.filled_by(refusal.int_at("breaks.size"), at => {
+      ["field", "problem", "detail"].map(part => refusal.text_at("breaks.{at}.{part}")).join(": ")
+    })
+      == [
+        "total: wrong_type: it's read as integer, but would be sent as number",
+        "email: may_be_absent: it's required, but would be optional",
+        "country: any_text: only some choices are handled, but it could be any text",
+        "status: unhandled_choice: it could be 'held', which isn't handled",
+        "method: missing_choice: 'cash' is needed, but wouldn't be a choice",
+        "total: not_sent: it wouldn't be sent",
+        "total: producer_not_running: its producer wouldn't be running",
+      ]
+  })
+}
