@@ -21,5 +21,18 @@
    changes that were proposed.
 4. If there's a safe order, one is offered.
 5. A field is listed as unused exactly when no running consumer declares it.
-6. What a version sends and reads never changes, and isn't forgotten while it runs.
+6. What a registered version sends and reads never changes, and it can't be removed while it runs.
 7. Only release managers change what's recorded as running, and what was acknowledged isn't lost.
+
+## Other rules
+- A message belongs to its producer. Two services' messages of the same name have nothing in common.
+- A field that's read as `optional` still counts as read, and its producer can't drop it.
+- A field has one break for each reader, with the first problem that's found.
+- Of the steps that are ready, the one that was proposed first goes first. A change to what already runs
+  is still a step.
+- A plan reserves nothing. Each deployment is judged again as it's recorded.
+- A recorded deployment is judged only by where it ends, so changes with no safe order can be recorded together.
+- Any engineer may register any service, and read everything. Token holders are trusted, and have no quota.
+- The name of a removed version can be registered again, with another contract.
+- Names are case-sensitive. A service's, version's or message's is 1 to 100 letters, digits or `._-+`,
+  and starts with a letter or digit. A field's name or a choice is at most 200 bytes.

@@ -1,4 +1,104 @@
 # Who Reads This Field
 
 An HTTP schema registry that judges a proposed change by what the consumers running in an environment
-read, and works out a safe deployment order.
+read. It names every reader that would break, orders the deployments so that none does, and lists the
+fields that nobody reads.
+
+## Running it
+
+    stet build
+    ENGINEER_TOKENS=eve:eve-token-0123456789 MANAGER_TOKENS=max:[REDACTED] tmp/main
+
+Each variable is a list of `name:token` pairs, separated by commas. Choose your own random tokens.
+`HOST` (127.0.0.1), `PORT` (8080) and `DATA` (the folder `data`) are optional.
+
+## An example
+
+    api() { curl -s -w '\n' -H 'Authorization: Bearer [REDACTED]' "127.0.0.1:8080$@"; }
+
+    # Version 2 of orders drops `fax`, which version 1 of billing reads.
+    api /services/orders/versions/1 -X PUT --json '{"sends": {"OrderPlaced": {
+      "id": {"type": "string"}, "fax": {"type": "string"}, "note": {"type": "string"}}}}'
+    api /services/orders/versions/2 -X PUT --json '{"sends": {"OrderPlaced": {
+      "id": {"type": "string"}, "note": {"type": "string"}}}}'
+    api /services/billing/versions/1 -X PUT --json '{"reads": [
+      {"producer": "orders", "message": "OrderPlaced", "field": "fax", "type": "string"}]}'
+    api /services/billing/versions/2 -X PUT --json '{"reads": [
+      {"producer": "orders", "message": "OrderPlaced", "field": "id", "type": "string"}]}'
+    api /environments/production/deployments --json '{"changes": {"orders": "1", "billing": "1"}}'
+
+    api '/environments/production/readers?producer=orders&message=OrderPlaced&field=fax'
+    # {"readers":[{"consumer":"billing","version":"1"}]}
+
+    api /environments/production/deployments --json '{"changes": {"orders": "2"}}'
+    # {"error":"breaks_consumers","message":"Nothing was recorded.","breaks":[{"consumer":"billing",
+    #  "version":"1","producer":"orders","message":"OrderPlaced","field":"fax","problem":"not_sent",
+    #  "detail":"it wouldn't be sent"}]}
+
+    api /environments/production/plan --json '{"changes": {"orders": "2", "billing": "2"}}'
+    # {"verdict":"safe","order":[{"service":"billing","version":"2"},{"service":"orders","version":"2"}],
+    #  "breaks":[],"conflicts":[],"unused":[{"producer":"orders","message":"OrderPlaced","field":"note"}]}
+
+## Routes
+
+`:env` is `testing` or `production`. Every route but `GET /healthz` needs a bearer token.
+
+| Route | What it does |
+|-|-|
+| `PUT /services/:service/versions/:version` | Registers a contract. 201, or 200 for the same one again, or 409 for a different one |
+| `GET /services/:service/versions/:version` | Shows it |
+| `DELETE /services/:service/versions/:version` | Removes it, or 409 if it's running. Managers only |
+| `GET /versions?service=&limit=&from=` | Lists versions. All three are optional, and `from` takes a page's `next` |
+| `GET /environments/:env` | Shows what runs |
+| `GET /environments/:env/readers?producer=&message=&field=` | Names a field's running readers, or 404 if it isn't sent there |
+| `GET /environments/:env/unused` | Lists the fields that are sent and that no running consumer declares |
+| `POST /environments/:env/plan` | Judges `changes`, and records nothing |
+| `POST /environments/:env/deployments` | Records `changes` all at once, or 409 with the `breaks`. Managers only |
+
+`changes` maps each service to a version, or to `null` to stop it. One that isn't registered gets 422.
+A plan's `verdict` is one of:
+
+- `safe`: take the steps in `order`.
+- `breaks_consumers`: the readers in `breaks` would be broken once every change was made.
+- `no_safe_order`: the end is fine, but some steps wait for each other. Each of the `conflicts` says
+  that taking `step` `before` another `breaks` a reader. Release a version that sends both the old and
+  the new fields first, or deploy those services together.
+
+## Contracts
+
+A contract has `sends`, `reads` or both, with up to 1,000 fields in each, in at most 256 KiB. A field's
+`type` is `string`, `integer`, `number`, `boolean` or `object` (whose contents aren't described). Name
+nested fields by their paths, such as `items[].price`, and don't list their parents too.
+
+A consumer is satisfied when, for each field that it reads:
+
+| The rule | The `problem` if it's broken |
+|-|-|
+| The producer is running, and sends the field | `producer_not_running`, `not_sent` |
+| The types are the same, or an `integer` is read as a `number` | `wrong_type` |
+| If the producer says `"optional": true`, so does the consumer | `may_be_absent` |
+| If the consumer lists the strings that it `handles`, the producer lists `choices`, all among them | `any_text`, `unhandled_choice` |
+| If the consumer lists strings that it `needs`, the producer's `choices`, if any, have them all | `missing_choice` |
+
+## What's proved, and what isn't
+
+Given what runs in an environment and the proposed changes, it's **proved** that:
+
+- A field is accepted exactly by the rules above, and then can't hold a value that the consumer's
+  declaration rules out.
+- The breaks that are found are all the unmet needs of the consumers that would run, and nothing else.
+- An offered order has each change once, and leaves every running consumer satisfied after each step.
+- `no_safe_order` is the verdict only if no order of those changes is safe.
+- The unused fields are exactly those that are sent and that no running consumer declares, and a
+  field's readers are exactly those that declare it. In a plan, that's the fields sent after the
+  changes that nobody declares before or after.
+
+The proofs are about the answers that are returned. That there is an answer, and no crash, is tested.
+
+**Checked on every save:** every running consumer is satisfied, only a manager changes what runs, a
+contract is never edited, and a running version is never removed.
+
+**Only tested:** loading the right environment and versions, and writing the replies (both against a
+model that tries every order); which `problem` and `conflicts` are reported; tokens and roles; requests
+that race; and crashes and disk faults. The largest run, slow/largest.sh, has 500 services that each
+send and read 1,000 fields. It took about 2 GB of memory, and 2.4 s for its slowest reply.
