@@ -1,143 +1,98 @@
 // Tests of the whole server: against a plain model, and with requests that are made up for each
 // route.
-import json
-import sim
+import json { Json }
+import random
 import server/access_test { Customer }
 import server/request_search
 import server/scenarios { Reply }
+import ./draws
+import ./model { Broken, Catalog, Field, Plan, Reader, Running, Step }
 import ./scenes { ask_plan, deploy, engineer, manager, publish, with_server }
 
 with scenarios
 
-// The model has three services, each with versions 0 to 2. It calls none of the server's code.
-const services = ["a", "b", "c"]
-
-data Declared { sends: List<Text>, reads: List<Text> }  // Both are written as "producer.field".
-type Catalog = Map<(Text, Int), Declared>
-type Running = Map<Text, Int>
-type Step = (Text, Int?)
-
-// Most fields are sent and few are read, so that every verdict is common.
-fn draw_catalog() -> Catalog {
-  var catalog = Catalog()
-  fields = services.flat_map(service => ["{service}.x", "{service}.y"])
-  for service in services {
-    for version in 0..3 {
-      sends = fields.filter(field => field.starts_with(service) and Sim.below(4) != 0)
-      reads = fields.filter(_ => Sim.below(6) == 0)
-      publish(service, "{version}", sends.map(field => field[2..]), reads.map(field => field[..]))
-      catalog[(service, version)] = Declared { sends, reads }
-    }
-  }
-
-  catalog
-}
-
-fn draw_steps() -> List<Step> {
-  services.filter(_ => Sim.below(5) != 0).map(service => {
-    version = Sim.below(4)
-    ("{service}", if version < 3 { some(version) } else { none })
-  })
-}
-
-fn after_steps(running: Running, steps: [Step]) -> Running {
-  var after = copy running
-  for (service, wanted) in steps {
-    if wanted is some(version) { after[service] = version } else { after.swap_remove(service) }
-  }
-
-  after
-}
-
-fn sent(catalog: Catalog, running: Running) -> List<Text> {
-  running.into_list().flat_map(key => catalog[key].sends)
-}
-
-fn is_read(catalog: Catalog, running: Running, field: Str) -> Bool {
-  running.any((service, version) => catalog[(service, version)].reads.has(field))
-}
-
-// Each is written as "consumer producer.field".
-fn broken(catalog: Catalog, running: Running) -> List<Text> {
-  running.into_list()
-    .flat_map(key => {
-      catalog[key].reads
-        .filter(field => not sent(catalog, running).has(field))
-        .map(field => "{key.0} {field}")
-    })
-    .sorted()
-}
-
-fn has_safe_order(catalog: Catalog, running: Running, steps: List<Step>) -> Bool {
-  steps.is_empty() or steps.any(step => {
-    next = after_steps(running, [step])
-    broken(catalog, next).is_empty()
-      and has_safe_order(catalog, next, steps.filter(other => other != step))
-  })
-}
-
 fn as_changes(steps: [Step]) -> Text {
-  steps
-    .map(((service, wanted)) => "\"{service}\":{json.encode(wanted.map(version => "{version}"))}")
-    .join(",")
+  steps.map(step => "{json.encode(step.service)}:{json.encode(step.version)}").join(",")
 }
 
-fn listed(reply: Reply, list: Str, describe: fn(Str) -> Text) -> List<Text> {
-  List.filled_by(reply.int_at("{list}.size"), at => describe("{list}.{at}"))
+// For comparing lists whose order isn't promised. An item that's listed twice still shows.
+fn sorted<T: Json>(items: [T]) -> List<Text> { items.map(item => json.encode(item)).sorted() }
+
+fn listed<T: Json + Owned>(reply: Reply, list: Str) -> List<Text> {
+  sorted(json.decode<List<T>>(reply.json_at(list)))
 }
 
-fn field_at(reply: Reply, path: Str) -> Text {
-  "{reply.text_at("{path}.producer")}.{reply.text_at("{path}.field")}"
+fn running_in(reply: Reply) -> Running { json.decode<Running>(reply.json_at("running")) }
+
+fn compare_plan(reply: Reply, expected: Plan) {
+  plan = json.decode<Plan>(reply.body)
+  expect plan.verdict == expected.verdict and plan.order == expected.order
+  expect sorted(plan.breaks) == sorted(expected.breaks)
+  expect sorted(plan.conflicts) == sorted(expected.conflicts)
+  expect sorted(plan.unused) == sorted(expected.unused)
 }
 
-fn breaks_in(reply: Reply) -> List<Text> {
-  listed(reply, "breaks", path => "{reply.text_at("{path}.consumer")} {field_at(reply, path)}")
-    .sorted()
-}
-
-// Asks for a plan, compares it with the model, and carries it out if it can be.
-fn try_release(catalog: Catalog, edit running: Running, environment: Str) {
-  steps = draw_steps()
-  after = after_steps(running, steps)
-  plan = ask_plan(as_changes(steps), environment)
-  expect breaks_in(plan) == broken(catalog, after)
-  expect listed(plan, "unused", path => field_at(plan, path)).sorted()
-    == sent(catalog, after)
-      .filter(field => not is_read(catalog, running, field) and not is_read(catalog, after, field))
-      .sorted()
-
-  if not broken(catalog, after).is_empty() {
-    expect plan.text_at("verdict") == "breaks_consumers"
-    expect breaks_in(deploy(as_changes(steps), environment)) == broken(catalog, after)
-  } else if has_safe_order(catalog, running, steps) {
-    expect plan.text_at("verdict") == "safe"
-    for change in listed(
-      plan,
-      "order",
-      path => "{plan.json_at("{path}.service")}:{plan.json_at("{path}.version")}",
-    ) {
-      expect deploy(change, environment).status() == 200
-    }
-
+fn compare_deployment(catalog: Catalog, edit running: Running, environment: Str, steps: [Step]) {
+  after = model.after_steps(running, steps)
+  breaks = model.broken(catalog, after)
+  reply = deploy(as_changes(steps), environment)
+  if breaks.is_empty() {
+    expect reply.status() == 200 and running_in(reply) == after
     running = after
   } else {
-    expect plan.text_at("verdict") == "no_safe_order" and plan.int_at("conflicts.size") >= 2
-    expect deploy(as_changes(steps), environment).status() == 200
-    running = after
+    expect reply.status() == 409 and listed<Broken>(reply, "breaks") == sorted(breaks)
   }
-
-  expect json.decode<Map<Text, Text>>(scenes.running(environment))
-    == Map.of_pairs(running.map((service, version) => ("{service}", "{version}")))
 }
 
-test "plans and deployments agree with a model that tries every order" (_seed: u64) {
+// Asks for a plan, and follows its order if it has one. Otherwise it records the steps together.
+fn try_release(catalog: Catalog, edit running: Running, environment: Str, steps: [Step]) {
+  plan = model.plan(catalog, running, steps)
+  compare_plan(ask_plan(as_changes(steps), environment), plan)
+  if plan.verdict == "safe" {
+    for step in plan.order {
+      compare_deployment(catalog, edit running, environment, [step])
+    }
+  } else {
+    compare_deployment(catalog, edit running, environment, steps)
+  }
+}
+
+fn compare_environment(catalog: Catalog, running: Running, environment: Str) {
+  expect running_in(engineer().get("/environments/{environment}")) == running
+  expect listed<Field>(engineer().get("/environments/{environment}/unused"), "unused")
+    == sorted(model.unused(catalog, running))
+}
+
+fn compare_readers(catalog: Catalog, running: Running, environment: Str, field: Field) {
+  query = "producer={field.producer}&message={field.message}&field={field.field}"
+  reply = engineer().get("/environments/{environment}/readers?{query}")
+  if model.sent(catalog, running).has(field) {
+    expect listed<Reader>(reply, "readers") == sorted(model.readers(catalog, running, field))
+  } else {
+    expect reply.status() == 404
+  }
+}
+
+test "plans, deployments and readers agree with a model that tries every order" (seed: u64) {
   set_time_limit(5m)
   with_server(() => {
-    catalog = draw_catalog()
-    var testing = Running(), production = Running()
+    var rng = random.new(seed)
+    catalog = draws.draw_catalog(edit rng)
+    for (service, version), declared in catalog {
+      expect scenes.register(service, version, json.encode(declared)).status() == 201
+    }
+
+    var environments = Map.of_pairs([("testing", Running()), ("production", Running())])
     for _ in 0..6 {
-      try_release(catalog, edit testing, "testing")
-      try_release(catalog, edit production, "production")
+      for environment, edit running in environments {
+        try_release(catalog, edit running, environment, draws.draw_steps(edit rng))
+        compare_environment(catalog, running, environment)
+      }
+    }
+
+    for environment, running in environments {
+      compare_environment(catalog, running, environment)
+      for field in draws.all_fields() { compare_readers(catalog, running, environment, field) }
     }
   })
 }

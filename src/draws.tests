@@ -1,0 +1,113 @@
+// Random registries and proposals, for comparing the server with the model.
+import random { Rng }
+import ./model { Catalog, Declared, Field, Read, Running, Sent, Step }
+
+// One name starts with another, and each field's name is in two messages of every service.
+pub const services = ["a", "ab", "b", "c"]
+pub const versions = ["1", "2", "3"]
+
+pub fn all_fields() -> List<Field> {
+  var fields = List<Field>()
+  for producer in services {
+    for (message, field) in [("Paid", "x"), ("Paid", "y"), ("Sent", "x"), ("Sent", "y")] {
+      fields.push(Field { producer, message, field })
+    }
+  }
+
+  fields
+}
+
+fn draw_choices(edit rng: Rng) -> List<Text> {
+  options: List<List<Text>> = [["new"], ["paid"], ["paid", "new"], ["new", "lost", "paid"]]
+  options[rng.below(options.size)]
+}
+
+fn draw_shape(edit rng: Rng) -> Sent {
+  types = ["integer", "number", "boolean", "object", "string"]
+  type = types[min(rng.below(16), 4)]
+  has_choices = type == "string" and rng.below(3) != 0
+  choices = if has_choices { some(draw_choices(edit rng)) } else { none }
+  Sent { type, optional: rng.below(5) == 0, choices }
+}
+
+// A way to read a field that this shape satisfies.
+fn draw_read(edit rng: Rng, field: Field, shape: Sent) -> Read {
+  Read {
+    producer: field.producer,
+    message: field.message,
+    field: field.field,
+    type: if shape.type == "integer" and rng.below(2) == 0 { "number" } else { shape.type },
+    optional: shape.optional or rng.below(3) == 0,
+    handles: if rng.below(3) != 0 { shape.choices } else { none },
+    needs: if rng.below(3) != 0 { shape.choices } else { none },
+  }
+}
+
+// Versions of the same number suit each other, and each differs from the one before. So
+// every verdict is common.
+pub fn draw_catalog(edit rng: Rng) -> Catalog {
+  var catalog = Catalog(), shapes = Map<Field, Sent>()
+  for version in versions {
+    for service in services { catalog[(service, version)] = Declared {} }
+    for field in all_fields() {
+      if not shapes.has(field) or rng.below(2) == 0 { shapes[field] = draw_shape(edit rng) }
+      if rng.below(6) == 0 { continue }
+
+      shape = shapes[field]
+      catalog[(field.producer, version)].sends.get_or_insert(field.message, Map())[field.field] =
+        shape
+      for consumer in services {
+        if rng.below(7) != 0 { continue }
+        catalog[(consumer, version)].reads.push(draw_read(edit rng, field, shape))
+      }
+    }
+  }
+
+  catalog
+}
+
+// Most steps go to the same version. The rest go to any, or stop their service.
+pub fn draw_steps(edit rng: Rng) -> List<Step> {
+  usual = versions[rng.below(3)]
+  var steps = List<Step>()
+  for service in services {
+    match rng.below(12) {
+      0 | 1 => {}
+      2 => steps.push(Step { service, version: none })
+      3 => steps.push(Step { service, version: versions[rng.below(3)] })
+      else => steps.push(Step { service, version: usual })
+    }
+  }
+
+  rng.shuffle(edit steps)
+  steps
+}
+
+// What a plan exercises.
+fn cases_in(catalog: Catalog, running: Running, steps: List<Step>) -> List<Text> {
+  plan = model.plan(catalog, running, steps)
+  var cases = [plan.verdict] + plan.breaks.map(broken => broken.problem)
+  if plan.verdict == "safe" and plan.order != steps { cases.push("reordered") }
+  if 0 < plan.conflicts.size < model.clashes(catalog, running, steps).size {
+    cases.push("a wait that's on no cycle")
+  }
+
+  cases
+}
+
+// Otherwise the comparison could pass while it tried next to nothing.
+test "every verdict and every problem is drawn often" {
+  var counts = Map<Text, Int>(), rng = random.new(1)
+  for _ in 0..50 {
+    catalog = draw_catalog(edit rng)
+    var running = Running()
+    for _ in 0..20 {
+      steps = draw_steps(edit rng)
+      for case in Set.of(cases_in(catalog, running, steps)) { counts.increment(case) }
+      after = model.after_steps(running, steps)
+      if model.broken(catalog, after).is_empty() { running = after }
+    }
+  }
+
+  expect counts.size == 3 + 7 + 2 and counts.all((_, count) => count >= 10)
+}

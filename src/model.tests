@@ -1,0 +1,174 @@
+// A slow, plain registry, written from README.md and NOTES.md. It uses none of the server's code or
+// types, and tries every order where the server works one out.
+import json { Json }
+
+pub data Sent { type: Text, optional: Bool = false, choices: List<Text>? = none }
+
+pub data Read {
+  producer: Text,
+  message: Text,
+  field: Text,
+  type: Text,
+  optional: Bool = false,
+  handles: List<Text>? = none,
+  needs: List<Text>? = none,
+}
+
+pub data Declared { sends: Map<Text, Map<Text, Sent>> = Map(), reads: List<Read> = [] }
+pub type Catalog = Map<(Text, Text), Declared>  // by service and version
+pub type Running = Map<Text, Text>
+
+// These are named as in the server's replies, so that those can be read into them.
+pub data Step { service: Text, version: Text? }
+pub data Field { producer: Text, message: Text, field: Text }
+pub data Reader { consumer: Text, version: Text }
+pub data Conflict { step: Text, before: Text, breaks: Broken }
+
+pub data Broken {
+  consumer: Text,
+  version: Text,
+  producer: Text,
+  message: Text,
+  field: Text,
+  problem: Text,
+}
+
+pub data Plan {
+  verdict: Text,
+  order: List<Step> = [],
+  breaks: List<Broken> = [],
+  conflicts: List<Conflict> = [],
+  unused: List<Field>,
+}
+
+pub Declared is Json
+pub Plan is Json
+pub Field is Json
+pub Reader is Json
+pub Broken is Json
+pub Conflict is Json
+
+pub fn after_steps(running: Running, steps: [Step]) -> Running {
+  var after = copy running
+  for step in steps {
+    after.swap_remove(step.service)
+    if step.version is some(version) { after[step.service] = version }
+  }
+
+  after
+}
+
+pub fn sent(catalog: Catalog, running: Running) -> List<Field> {
+  var found = List<Field>()
+  for producer, version in running {
+    for message, fields in catalog[(producer, version)].sends {
+      for field, _ in fields { found.push(Field { producer, message, field }) }
+    }
+  }
+
+  found
+}
+
+pub fn readers(catalog: Catalog, running: Running, field: Field) -> List<Reader> {
+  var found = List<Reader>()
+  for consumer, version in running {
+    for read in catalog[(consumer, version)].reads {
+      if (read.producer, read.message, read.field) == (field.producer, field.message, field.field) {
+        found.push(Reader { consumer, version })
+      }
+    }
+  }
+
+  found
+}
+
+pub fn unused(catalog: Catalog, running: Running) -> List<Field> {
+  sent(catalog, running).filter(field => readers(catalog, running, field).is_empty())
+}
+
+fn problem(catalog: Catalog, running: Running, read: Read) -> Text? {
+  version = running.get(read.producer) else return "producer_not_running"
+  fields = catalog[(read.producer, version)].sends.get(read.message) else return "not_sent"
+  shape = fields.get(read.field) else return "not_sent"
+  if shape.type != read.type and "{shape.type} as {read.type}" != "integer as number" {
+    return "wrong_type"
+  }
+
+  if shape.optional and not read.optional { return "may_be_absent" }
+  if read.handles is some(handled) {
+    choices = shape.choices else return "any_text"
+    if choices.any(choice => not handled.has(choice)) { return "unhandled_choice" }
+  }
+
+  if read.needs is some(needed) and shape.choices is some(choices) {
+    if needed.any(choice => not choices.has(choice)) { return "missing_choice" }
+  }
+
+  none
+}
+
+pub fn broken(catalog: Catalog, running: Running) -> List<Broken> {
+  var found = List<Broken>()
+  for consumer, version in running {
+    for read in catalog[(consumer, version)].reads {
+      found.push(Broken {
+        consumer,
+        version,
+        producer: read.producer,
+        message: read.message,
+        field: read.field,
+        problem: problem(catalog, running, read) else continue,
+      })
+    }
+  }
+
+  found
+}
+
+// Tries the steps that were proposed first before the others.
+fn first_safe_order(catalog: Catalog, running: Running, steps: [Step]) -> List<Step>? {
+  if steps.is_empty() { return [] }
+
+  for step in steps {
+    next = after_steps(running, [step])
+    if not broken(catalog, next).is_empty() { continue }
+    rest = first_safe_order(catalog, next, steps.filter(other => other != step)) else continue
+    return [step] + rest
+  }
+
+  none
+}
+
+// What each step would break if it were taken before all the others.
+pub fn clashes(catalog: Catalog, running: Running, steps: [Step]) -> List<Conflict> {
+  steps.flat_map(step => {
+    broken(catalog, after_steps(running, [step])).map(breaks => Conflict {
+      step: step.service,
+      before: if breaks.consumer == step.service { breaks.producer } else { breaks.consumer },
+      breaks,
+    })
+  })
+}
+
+fn leads_to(waits: [Conflict], from: Str, to: Str) -> Bool {
+  from == to or waits.any(wait => {
+    wait.step == from and leads_to(waits.filter(other => other.step != from), wait.before, to)
+  })
+}
+
+pub fn plan(catalog: Catalog, running: Running, steps: [Step]) -> Plan {
+  after = after_steps(running, steps)
+  unread = unused(catalog, after).filter(field => readers(catalog, running, field).is_empty())
+  breaks = broken(catalog, after)
+  if not breaks.is_empty() {
+    return Plan { verdict: "breaks_consumers", breaks, unused: unread }
+  }
+
+  if first_safe_order(catalog, running, steps) is some(order) {
+    return Plan { verdict: "safe", order, unused: unread }
+  }
+
+  waits = clashes(catalog, running, steps)
+  conflicts = waits.filter(wait => leads_to(waits, wait.before, wait.step))
+  Plan { verdict: "no_safe_order", conflicts, unused: unread }
+}
