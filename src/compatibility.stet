@@ -13,6 +13,7 @@ pub type Problem =
 // Returns the first reason why the field would break the consumer, if there is one.
 pub fn mismatch(shape: Shape, need: Need) -> Problem? {
   claim (result is none) == suits(shape, need)
+  claim if result is some(problem) { is_first_problem(problem, shape, need) }
 
   is_widened = shape.type is :integer and need.type is :number
   if shape.type != need.type and not is_widened { return :wrong_type(shape.type) }
@@ -32,6 +33,7 @@ pub fn mismatch(shape: Shape, need: Need) -> Problem? {
 
 fn first_outside(choices: Set<Choice>, allowed: Set<Choice>) -> Choice? {
   claim (result is none) == every choice in choices { allowed.has(choice) }
+  claim if result is some(choice) { choices.has(choice) and not allowed.has(choice) }
 
   for choice in choices {
     if not allowed.has(choice) { return choice }
@@ -40,16 +42,50 @@ fn first_outside(choices: Set<Choice>, allowed: Set<Choice>) -> Choice? {
   none
 }
 
-// The rule, as README.md gives it.
+// The rules, as README.md gives them.
 pub spec fn suits(shape: Shape, need: Need) -> Bool {
-  (shape.type == need.type or (shape.type is :integer and need.type is :number))
-    and (need.optional or not shape.optional)
-    and (if need.handles is some(handled) {
-      shape.choices is some(sent) and every choice in sent { handled.has(choice) }
-    })
-    and (if need.needs is some(needed) and shape.choices is some(sent) {
-      every choice in needed { sent.has(choice) }
-    })
+  type_suits(shape, need)
+    and presence_suits(shape, need)
+    and is_all_handled(shape, need)
+    and has_all_needed(shape, need)
+}
+
+spec fn type_suits(shape: Shape, need: Need) -> Bool {
+  shape.type == need.type or (shape.type is :integer and need.type is :number)
+}
+
+spec fn presence_suits(shape: Shape, need: Need) -> Bool { need.optional or not shape.optional }
+
+spec fn is_all_handled(shape: Shape, need: Need) -> Bool {
+  if need.handles is some(handled) {
+    shape.choices is some(sent) and every choice in sent { handled.has(choice) }
+  }
+}
+
+spec fn has_all_needed(shape: Shape, need: Need) -> Bool {
+  if need.needs is some(needed) and shape.choices is some(sent) {
+    every choice in needed { sent.has(choice) }
+  }
+}
+
+// Whether the problem is true of the field, and the field keeps the rules that come before it.
+pub spec fn is_first_problem(problem: Problem, shape: Shape, need: Need) -> Bool {
+  only_choices_differ = type_suits(shape, need) and presence_suits(shape, need)
+  match problem {
+    :producer_not_running | :not_sent => false
+    :wrong_type(sent) => sent == shape.type and not type_suits(shape, need)
+    :may_be_absent => type_suits(shape, need) and not presence_suits(shape, need)
+    :any_text => only_choices_differ and need.handles is not none and shape.choices is none
+    :unhandled_choice(choice) =>
+      only_choices_differ and is_only_in(choice, shape.choices, need.handles)
+    :missing_choice(choice) => only_choices_differ
+      and is_all_handled(shape, need)
+      and is_only_in(choice, need.needs, shape.choices)
+  }
+}
+
+spec fn is_only_in(choice: Choice, one: Set<Choice>?, other: Set<Choice>?) -> Bool {
+  one is some(these) and these.has(choice) and other is some(those) and not those.has(choice)
 }
 
 // What a field can hold in one message.

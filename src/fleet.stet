@@ -1,5 +1,5 @@
 // The versions that run together in one environment, and which of them break which.
-import ./compatibility { Problem, mismatch, suits }
+import ./compatibility { Problem, is_first_problem, mismatch, suits }
 import ./contract { Contract, Name, Need, Shape }
 
 pub data Release { version: Name, contract: Frozen<Contract> }
@@ -40,8 +40,17 @@ pub spec fn is_satisfied(fleet: Fleet) -> Bool {
   }
 }
 
+// Whether this is the problem to report for a need.
+spec fn explains(problem: Problem, need: Need, producer: Release?) -> Bool {
+  release = producer else return problem is :producer_not_running
+  fields = release.contract.sends.get(need.message) else return problem is :not_sent
+  shape = fields.get(need.field) else return problem is :not_sent
+  is_first_problem(problem, shape, need)
+}
+
 fn problem_with(need: Need, producers: Fleet) -> Problem? {
   claim (result is none) == is_met(need, producers.get(need.producer))
+  claim if result is some(problem) { explains(problem, need, producers.get(need.producer)) }
 
   release = producers.get(need.producer) else return :producer_not_running
   fields = release.contract.sends.get(need.message) else return :not_sent
@@ -73,9 +82,11 @@ pub spec fn Break.is_real(self, consumers: Fleet, producers: Fleet) -> Bool {
   identical(consumers.get(@consumer), some(@release)) and @is_unmet(producers)
 }
 
+// Whether the need is unmet, for the reason that's given.
 spec fn Break.is_unmet(self, producers: Fleet) -> Bool {
   need = @release.contract.reads[@need_index]
-  not is_met(need, producers.get(need.producer))
+  producer = producers.get(need.producer)
+  not is_met(need, producer) and explains(@problem, need, producer)
 }
 
 fn unmet_needs_of(consumer: Name, release: Release, producers: Fleet) -> List<Break> {
