@@ -75,6 +75,10 @@ pub type Reads = List<Need>
   where it.size <= max_fields and Set.of(it.map(need => need.field_id())).size == it.size,
     "can have at most 1,000 fields, each listed once"
 
+pub proof fn each_field_is_read_once(reads: Reads) {
+  claim reads.all_distinct(need => need.field_id())
+}
+
 pub data Contract { sends: Sends = Map(), reads: Reads = [] }
 pub Contract is Json
 pub Shape is Json

@@ -1,6 +1,6 @@
 // The versions that run together in one environment, and which of them break which.
 import ./compatibility { Problem, is_first_problem, mismatch, suits }
-import ./contract { Contract, Name, Need, Shape }
+import ./contract { Contract, FieldId, Name, Need, Shape }
 
 pub data Release { version: Name, contract: Frozen<Contract> }
 
@@ -72,10 +72,16 @@ pub spec fn covers(found: [Break], consumer: Str, release: Release, producers: F
   }
 }
 
-// Whether `found` has every need of `consumers` that `producers` don't meet, and nothing else.
+// Whether `found` has every need of `consumers` that `producers` don't meet, and nothing else. No
+// consumer has two breaks for one field.
 pub spec fn are_the_breaks(found: [Break], consumers: Fleet, producers: Fleet) -> Bool {
   (every each in found { each.is_real(consumers, producers) })
-    and every consumer, release in consumers { covers(found, consumer, release, producers) }
+    and (every consumer, release in consumers { covers(found, consumer, release, producers) })
+    and found.all_distinct(each => each.subject())
+}
+
+pub spec fn Break.subject(self) -> (Name, FieldId) {
+  (@consumer, @release.contract.reads[@need_index].field_id())
 }
 
 pub spec fn Break.is_real(self, consumers: Fleet, producers: Fleet) -> Bool {
@@ -95,9 +101,19 @@ fn unmet_needs_of(consumer: Name, release: Release, producers: Fleet) -> List<Br
   }
 
   claim covers(result, consumer, release, producers)
+  claim result.all_distinct(each => each.subject())
 
+  proof contract.each_field_is_read_once(release.contract.reads)
   var found = List<Break>()
   for need_index, need in release.contract.reads {
+    invariant every each in found {
+      each.consumer == consumer
+        and identical(each.release, release)
+        and each.need_index < need_index
+    }
+
+    invariant found.all_distinct(each => each.subject())
+
     problem = problem_with(need, producers) else continue
     found.push(Break { consumer, release, need_index, problem })
   }
@@ -111,6 +127,8 @@ pub fn unmet_needs(consumers: Fleet, producers: Fleet) -> List<Break> {
   var found = List<Break>()
   for consumer, release in consumers {
     invariant every each in found { each.is_real(consumers, producers) }
+    invariant every each in found { not _rest.has(each.consumer) }
+    invariant found.all_distinct(each => each.subject())
     invariant every name, done in consumers {
       _rest.has(name) or covers(found, name, done, producers)
     }

@@ -9,6 +9,8 @@ pub fn unused(before: Fleet, after: Fleet) -> List<FieldId> {
     result.has(id) == (is_sent(after, id) and not is_read(before, id) and not is_read(after, id))
   }
 
+  claim result.all_distinct(id => id)
+
   read_before = fields_read(before)
   read_after = fields_read(after)
   var ids = fields_sent(after)
@@ -27,6 +29,8 @@ pub fn readers(running: Fleet, id: FieldId) -> List<Name>? {
     }
   }
 
+  claim if result is some(found) { found.all_distinct(service => service) }
+
   producer = try running.get(id.producer)
   fields = try producer.contract.sends.get(id.message)
   if not fields.has(id.field) { return none }
@@ -37,12 +41,15 @@ pub fn readers(running: Fleet, id: FieldId) -> List<Name>? {
 
 fn fields_sent(running: Fleet) -> List<FieldId> {
   claim every id: FieldId { result.has(id) == is_sent(running, id) }
+  claim result.all_distinct(id => id)
 
   var ids = List<FieldId>()
   for producer, release in running {
     invariant every id: FieldId {
       ids.has(id) == (is_sent(running, id) and not _rest.has(id.producer))
     }
+
+    invariant ids.all_distinct(id => id)
 
     ids.append(fields_sent_by(producer, release.contract.sends))
   }
@@ -55,11 +62,15 @@ fn fields_sent_by(producer: Name, sends: Sends) -> List<FieldId> {
     result.has(id) == (id.producer == producer and lists(sends, id))
   }
 
+  claim result.all_distinct(id => id)
+
   var ids = List<FieldId>()
   for message, fields in sends {
     invariant every id: FieldId {
       ids.has(id) == (id.producer == producer and lists(sends, id) and not _rest.has(id.message))
     }
+
+    invariant ids.all_distinct(id => id)
 
     ids.append(fields.keys().map(field => FieldId { producer, message, field }))
   }
