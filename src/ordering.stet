@@ -16,8 +16,12 @@ pub fn in_order(waits: Waits) -> List<Name> {
     result.has(step) or any first in firsts { not result.has(first) }
   }
 
+  claim every at, step in result { is_next(waits, result[..at], step) }
+
   var left = copy waits, done = List<Name>()
   loop {
+    invariant every at, step in done { is_next(waits, done[..at], step) }
+    invariant keeps_order(left, waits)
     invariant every at, step in done { waits.has(step) and not done[..at].has(step) }
     invariant every at, step in done {
       every first in waits[step] { done[..at].has(first) }
@@ -31,12 +35,32 @@ pub fn in_order(waits: Waits) -> List<Name> {
     }
 
     step = first_ready(left) else return done
+    prove is_next(waits, done, step)
     cross_off(edit left, step)
     done.push(step)
   }
 }
 
+// Whether each step that's listed before this one is done, or still waits.
+pub spec fn is_next(waits: Waits, done: [Name], step: Name) -> Bool {
+  every other, firsts in waits {
+    if is_listed_before(waits, other, step) {
+      done.has(other) or any first in firsts { not done.has(first) }
+    }
+  }
+}
+
+pub spec fn is_listed_before<V>(steps: Map<Name, V>, one: Name, other: Name) -> Bool {
+  steps.position(one) is some(earlier) and steps.position(other) is some(later) and earlier < later
+}
+
 fn first_ready(waits: Waits) -> Name? {
+  claim if result is some(step) {
+    every other, firsts in waits {
+      if is_listed_before(waits, other, step) { not firsts.is_empty() }
+    }
+  }
+
   claim if result is some(step) { waits.has(step) and waits[step].is_empty() }
   claim if result is none {
     every _, firsts in waits { not firsts.is_empty() }
@@ -49,7 +73,16 @@ fn first_ready(waits: Waits) -> Name? {
   none
 }
 
+spec fn keeps_order(part: Waits, whole: Waits) -> Bool {
+  every one, _ in part {
+    every other, _ in part {
+      is_listed_before(part, one, other) == is_listed_before(whole, one, other)
+    }
+  }
+}
+
 fn cross_off(edit waits: Waits, done: Name) {
+  claim keeps_order(waits, old waits)
   claim every step: Name { waits.has(step) == ((old waits).has(step) and step != done) }
   claim every step, firsts in waits {
     every first: Name {

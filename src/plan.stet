@@ -9,7 +9,7 @@ import ./contract { Name }
 import ./fleet {
   Break, Changes, Fleet, Release, are_the_breaks, changed, is_met, is_satisfied, unmet_needs,
 }
-import ./ordering { Waits }
+import ./ordering { Waits, is_listed_before, is_next }
 
 pub type Plan =
   | ordered(List<Name>)
@@ -29,6 +29,7 @@ pub fn make(before: Fleet, changes: Changes) -> Plan {
     has_each_once(order, changes) and is_safe_order(before, goal, order)
   }
 
+  claim if result is :ordered(order) { keeps_proposed_order(before, goal, changes, order) }
   claim if result is :deadlocked(_) {
     every order: List<Name> {
       not (has_each_once(order, changes) and is_safe_order(before, goal, order))
@@ -43,6 +44,7 @@ pub fn make(before: Fleet, changes: Changes) -> Plan {
   order = ordering.in_order(waits)
   if changes.all((service, _) => order.has(service)) {
     proof following_waits_is_safe(before, after, changes, waits, order)
+    proof only_waiting_steps_are_passed(before, after, changes, waits, order)
     return :ordered(order)
   }
 
@@ -90,11 +92,13 @@ fn position(waits: Waits, step: Name) -> Int {
 
 fn waits_between(before: Fleet, after: Fleet, changes: Changes) -> Waits {
   claim are_the_waits(result, before, after, changes)
+  claim identical(result.keys(), changes.keys())
 
   new_consumers = clashing_pairs(after, before)
   old_consumers = clashing_pairs(before, after)
   var waits = Waits()
   for step, _ in changes {
+    invariant identical(waits.keys() + _rest.keys(), changes.keys())
     invariant every each: Name {
       waits.has(each) == (changes.has(each) and not _rest.has(each))
     }
@@ -142,6 +146,18 @@ spec fn has_each_once(order: [Name], changes: Changes) -> Bool {
 
 spec fn is_safe_order(before: Fleet, after: Fleet, order: [Name]) -> Bool {
   every count in 0..=order.size { is_safe_midway(before, after, order[..count]) }
+}
+
+// Whether a step goes ahead of one that was proposed before it only when taking that one instead
+// would break a consumer.
+spec fn keeps_proposed_order(before: Fleet, after: Fleet, changes: Changes, order: [Name]) -> Bool {
+  every at, step in order {
+    every other, _ in changes {
+      if is_listed_before(changes, other, step) and not order[..at].has(other) {
+        not is_safe_midway(before, after, order[..at] + [other])
+      }
+    }
+  }
 }
 
 // Whether every running consumer is satisfied when only the services in `done` have changed.
@@ -217,6 +233,34 @@ proof fn safe_if_nobody_waits(before: Fleet, after: Fleet, changes: Changes, don
   }
 
   claim is_safe_midway(before, after, done)
+}
+
+proof fn only_waiting_steps_are_passed(
+  before: Fleet,
+  after: Fleet,
+  changes: Changes,
+  waits: Waits,
+  order: [Name],
+) {
+  require are_the_waits(waits, before, after, changes), identical(waits.keys(), changes.keys())
+  require every at, step in order { is_next(waits, order[..at], step) }
+
+  claim keeps_proposed_order(before, after, changes, order)
+
+  prove every at, step in order {
+    every other, _ in changes {
+      if is_listed_before(changes, other, step) and not order[..at].has(other) {
+        not is_safe_midway(before, after, order[..at] + [other])
+      }
+    }
+  } by {
+    prove is_listed_before(waits, other, step)
+    prove every first in waits[other] {
+      order[..at].has(first) or not is_safe_midway(before, after, order[..at] + [other])
+    } by {
+      unsafe_if_somebody_waits(before, after, order[..at] + [other], other, first)
+    }
+  }
 }
 
 // In any order, the first of the stuck steps goes ahead of one that it waits for.
