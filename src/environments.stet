@@ -6,6 +6,7 @@ import server/verbs { Verbs }
 import ./contract { FieldId, FieldName, Name }
 import ./fleet { Changes, Fleet }
 import ./plan
+import ./proposals { Proposal }
 import ./reports { BreakReport, report_break, report_plan }
 import ./state { database, Environment, State }
 import ./usage
@@ -65,22 +66,8 @@ fn list_unused(_: SignedIn<Text>, request: Request, environment: Environment) ->
   })
 }
 
-// For each service, the version to deploy, or null to stop it.
-data Proposal is Json { changes: Map<Name, Name?> }
-
-// Stopping an unknown service is refused too, or a misspelled name would be judged safe to stop.
 fn look_up(state: State, proposal: Proposal) -> Changes {
-  var changes = Changes()
-  for service, wanted in proposal.changes {
-    if wanted is some(version) {
-      changes[service] = state.release(service, version) else fail unregistered(service)
-    } else {
-      if state.contracts.count_under(service) == 0 { fail unregistered(service) }
-      changes[service] = none
-    }
-  }
-
-  changes
+  proposals.look_up(state, proposal) catch e { fail unregistered(e.service) }
 }
 
 fn unregistered(service: Str) -> error.Error {

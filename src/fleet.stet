@@ -80,6 +80,8 @@ pub spec fn are_the_breaks(found: [Break], consumers: Fleet, producers: Fleet) -
     and found.all_distinct(each => each.subject())
 }
 
+pub spec fn Break.producer(self) -> Name { @release.contract.reads[@need_index].producer }
+
 pub spec fn Break.subject(self) -> (Name, FieldId) {
   (@consumer, @release.contract.reads[@need_index].field_id())
 }

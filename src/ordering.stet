@@ -1,4 +1,5 @@
 // Puts steps in an order in which each comes after those that it waits for.
+import graph
 import ./contract { Name }
 
 // For each step, the steps that have to come before it.
@@ -92,4 +93,26 @@ fn cross_off(edit waits: Waits, done: Name) {
 
   waits.retain((step, _) => step != done)
   for _, edit firsts in waits { firsts.swap_remove(done) }
+}
+
+// A number for each step. Two steps have the same one if each waits for the other, directly or not.
+pub type Cycles = Map<Name, Int>
+
+pub fn cycles(waits: Waits) -> Cycles {
+  var edges = List<(Int, Int)>()
+  for step, firsts in waits {
+    for first in firsts { edges.push((position(waits, step), position(waits, first))) }
+  }
+
+  var found = Cycles()
+  steps = List.filled_by(waits.size, at => at)
+  for cycle, members in graph.strongly_connected_components(steps, edges) {
+    for member in members { found[waits.key_at(member)] = cycle }
+  }
+
+  found
+}
+
+fn position(waits: Waits, step: Name) -> Int {
+  waits.position(step) else panic("only steps are waited for")
 }

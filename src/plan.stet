@@ -4,12 +4,11 @@
 // the changes, it can only go unmet while one of the two has changed and the other hasn't. So each
 // need says at most which of a pair goes first, and an order is safe exactly when it follows them
 // all.
-import graph
 import ./contract { Name }
 import ./fleet {
   Break, Changes, Fleet, Release, are_the_breaks, changed, is_met, is_satisfied, unmet_needs,
 }
-import ./ordering { Waits, is_listed_before, is_next }
+import ./ordering { Cycles, Waits, is_listed_before, is_next }
 
 pub type Plan =
   | ordered(List<Name>)
@@ -36,6 +35,10 @@ pub fn make(before: Fleet, changes: Changes) -> Plan {
     }
   }
 
+  claim if result is :deadlocked(found) {
+    are_the_conflicts(found, before, goal, ordering.cycles(waits_between(before, goal, changes)))
+  }
+
   after = changed(before, changes)
   found = fleet.breaks(after)
   if not found.is_empty() { return :blocked(found) }
@@ -54,40 +57,64 @@ pub fn make(before: Fleet, changes: Changes) -> Plan {
     stuck_steps_have_no_order(before, after, changes, waits, order, other)
   }
 
-  :deadlocked(conflicts(before, after, waits))
+  :deadlocked(conflicts(before, after, ordering.cycles(waits)))
 }
 
 // Explains a deadlock by the waits that are on a cycle, and not those that are merely held up by
 // one.
-fn conflicts(before: Fleet, after: Fleet, waits: Waits) -> List<Conflict> {
-  var edges = List<(Int, Int)>()
-  for step, firsts in waits {
-    for first in firsts { edges.push((position(waits, step), position(waits, first))) }
-  }
+fn conflicts(before: Fleet, after: Fleet, cycles: Cycles) -> List<Conflict> {
+  claim are_the_conflicts(result, before, after, cycles)
 
-  var cycle_of = Map<Name, Int>()
-  for cycle, members in graph.strongly_connected_components(
-    List.filled_by(waits.size, at => at),
-    edges,
-  ) {
-    for member in members { cycle_of[waits.key_at(member)] = cycle }
-  }
-
-  var found = List<Conflict>()
-  for reason in take unmet_needs(after, before) {
-    found.push(Conflict { step: reason.consumer, first: reason.need().producer, reason })
-  }
-
-  for reason in take unmet_needs(before, after) {
-    found.push(Conflict { step: reason.need().producer, first: reason.consumer, reason })
-  }
-
-  found.retain(each => each.step != each.first and cycle_of[each.step] == cycle_of[each.first])
+  var found = conflicts_of(:consumer, after, before, cycles)
+  found.append(conflicts_of(:producer, before, after, cycles))
   found
 }
 
-fn position(waits: Waits, step: Name) -> Int {
-  waits.position(step) else panic("only steps are waited for")
+// Which of a need's two services is deployed too soon.
+type Early = consumer | producer
+
+fn conflicts_of(
+  early: Early,
+  consumers: Fleet,
+  producers: Fleet,
+  cycles: Cycles,
+) -> List<Conflict> {
+  claim every each in result {
+    each.is_real(early, consumers, producers) and share_a_cycle(cycles, each.step, each.first)
+  }
+
+  claim result.all_distinct(each => each.reason.subject())
+  claim names_every_field(result, early, consumers, producers, cycles)
+
+  var found = List<Conflict>()
+  reasons = unmet_needs(consumers, producers)
+  spec all_reasons = reasons
+  for at, reason in take reasons {
+    invariant every each in found {
+      each.is_real(early, consumers, producers) and share_a_cycle(cycles, each.step, each.first)
+    }
+
+    invariant every each in found {
+      any done in all_reasons[..at] { identical(done, each.reason) }
+    }
+
+    invariant every done in all_reasons[..at] {
+      if share_a_cycle(cycles, done.consumer, done.producer()) {
+        any each in found { identical(done, each.reason) }
+      }
+    }
+
+    invariant found.all_distinct(each => each.reason.subject())
+
+    (consumer, producer) = (reason.consumer, reason.need().producer)
+    if consumer == producer or cycles[consumer] != cycles[producer] { continue }
+    found.push(match early {
+      :consumer => Conflict { step: consumer, first: producer, reason }
+      :producer => Conflict { step: producer, first: consumer, reason }
+    })
+  }
+
+  found
 }
 
 fn waits_between(before: Fleet, after: Fleet, changes: Changes) -> Waits {
@@ -173,6 +200,51 @@ spec fn is_safe_midway(before: Fleet, after: Fleet, done: [Name]) -> Bool {
 
 spec fn midway(before: Fleet, after: Fleet, done: [Name], service: Name) -> Release? {
   if done.has(service) { after.get(service) } else { before.get(service) }
+}
+
+// Whether `found` has each field that makes a step wait for another on its cycle, once, and nothing
+// else.
+spec fn are_the_conflicts(found: [Conflict], before: Fleet, after: Fleet, cycles: Cycles) -> Bool {
+  (every each in found {
+    each.is_real(:consumer, after, before) or each.is_real(:producer, before, after)
+  })
+    and (every each in found { share_a_cycle(cycles, each.step, each.first) })
+    and found.all_distinct(each => (each.step, each.reason.subject()))
+    and names_every_field(found, :consumer, after, before, cycles)
+    and names_every_field(found, :producer, before, after, cycles)
+}
+
+// Whether the break is between the two steps, and `step` is the one that's early.
+spec fn Conflict.is_real(self, early: Early, consumers: Fleet, producers: Fleet) -> Bool {
+  @reason.is_real(consumers, producers) and match early {
+    :consumer => @step == @reason.consumer and @first == @reason.producer()
+    :producer => @step == @reason.producer() and @first == @reason.consumer
+  }
+}
+
+spec fn names_every_field(
+  found: [Conflict],
+  early: Early,
+  consumers: Fleet,
+  producers: Fleet,
+  cycles: Cycles,
+) -> Bool {
+  every consumer, release in consumers {
+    every index, need in release.contract.reads {
+      if share_a_cycle(cycles, consumer, need.producer)
+          and not is_met(need, producers.get(need.producer)) {
+        any each in found {
+          each.is_real(early, consumers, producers)
+            and each.reason.consumer == consumer
+            and each.reason.need_index == index
+        }
+      }
+    }
+  }
+}
+
+spec fn share_a_cycle(cycles: Cycles, one: Name, other: Name) -> Bool {
+  one != other and cycles.has(one) and cycles.get(one) == cycles.get(other)
 }
 
 // Whether `consumer`, as it is in `consumers`, would be broken by `producer`, as it is in

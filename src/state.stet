@@ -21,7 +21,21 @@ pub State is store.Tables
 pub const database = saved_state.Database<State>.new()
 
 pub fn State.release(self, service: Name, version: Name) -> Release? {
+  claim identical(result, @registered(service, version))
+
   Release { version, contract: try @contracts.get((service, version)) }
+}
+
+pub spec fn State.registered(self, service: Name, version: Name) -> Release? {
+  Release { version, contract: try @contracts.row((service, version)) }
+}
+
+pub spec fn State.version_in(self, environment: Environment, service: Name) -> Name? {
+  @running.row((environment.name, service))
+}
+
+pub spec fn State.release_in(self, environment: Environment, service: Name) -> Release? {
+  @registered(service, try @version_in(environment, service))
 }
 
 pub fn State.is_running(self, service: Name, version: Name) -> Bool {
@@ -30,8 +44,23 @@ pub fn State.is_running(self, service: Name, version: Name) -> Bool {
 
 // What runs in this environment, in the order of the services' names.
 pub fn State.running_in(self, environment: Environment) -> Fleet {
+  claim every service: Name {
+    result.has(service) == (@version_in(environment, service) is not none)
+      and identical(result.get(service), @release_in(environment, service))
+  }
+
   var found = Fleet()
   for row in @running.all().under(environment.name) {
+    invariant every service: Name {
+      found.has(service)
+        == (@version_in(environment, service) is not none
+          and _rest.rows_left().get((environment.name, service)) is none)
+    }
+
+    invariant every service, release in found {
+      identical(some(release), @release_in(environment, service))
+    }
+
     (_, service) = row.key()
     found[service] = @release(service, row.value()) else panic("a running version is registered")
   }
