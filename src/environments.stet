@@ -93,7 +93,6 @@ fn make_plan(
 
 data Refusal is Json { error: Text, message: Text, breaks: List<BreakReport> }
 
-// The changes are recorded together, so only the state that they lead to is judged.
 fn record(
   caller: Staff<Text>,
   request: Request,
@@ -101,22 +100,17 @@ fn record(
   proposal: Proposal,
 ) -> Response {
   database.write(request, caller, (state, _) => {
-    after = fleet.changed(state.running_in(environment), look_up(state, proposal))
-    breaks = fleet.breaks(after).map(report_break)
-    if not breaks.is_empty() {
-      refusal = Refusal { error: "breaks_consumers", message: "Nothing was recorded.", breaks }
-      return http.json(409, json.encode(refusal))
+    outcome = proposals.record(edit state, environment, proposal) catch e {
+      fail unregistered(e.service)
     }
 
-    for service, wanted in proposal.changes {
-      key = (environment.name, service)
-      if wanted is some(version) {
-        state.running.put(key, version)
-      } else {
-        state.running.remove(key)
+    match outcome {
+      :recorded(running) => http.json_of(200, Running.of(running))
+      :refused(found) => {
+        breaks = found.map(report_break)
+        refusal = Refusal { error: "breaks_consumers", message: "Nothing was recorded.", breaks }
+        http.json(409, json.encode(refusal))
       }
     }
-
-    http.json_of(200, Running.of(after))
   })
 }

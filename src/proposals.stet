@@ -1,8 +1,8 @@
-// A proposed set of deployments, and the registered releases that it names.
+// A proposed set of deployments, the registered releases that it names, and how it's recorded.
 import json { Json }
 import ./contract { Name }
-import ./fleet { Changes }
-import ./state { State }
+import ./fleet { Break, Changes, Fleet, are_the_breaks, changed, is_satisfied }
+import ./state { Environment, State }
 
 // For each service, the version to deploy, or null to stop it.
 pub data Proposal { changes: Map<Name, Name?> }
@@ -44,6 +44,64 @@ pub fn look_up(state: State, proposal: Proposal) -> Changes {
   }
 
   changes
+}
+
+pub type Outcome = recorded(Fleet) | refused(List<Break>)
+
+// The changes are recorded together, so only the state that they lead to is judged.
+pub fn record(edit state: State, environment: Environment, proposal: Proposal) -> Outcome {
+  claim succeeds == proposal.is_registered(old state)
+  claim if look_up(old state, proposal) returns changes {
+    goal = changed((old state).running_in(environment), changes)
+    succeeds and match result {
+      :recorded(running) => is_satisfied(goal) and identical(running, goal)
+      :refused(found) => not is_satisfied(goal) and are_the_breaks(found, goal, goal)
+    }
+  }
+
+  // What's saved is what was proposed, and what was judged.
+  claim if succeeds and result is :recorded(_) {
+    proposal.is_applied(old state, state, environment)
+  } else {
+    identical(state, old state)
+  }
+
+  claim if succeeds and result is :recorded(running) { state.runs(environment, running) }
+  claim if succeeds and result is :recorded(_) { state.is_safe(environment) }
+
+  after = changed(state.running_in(environment), look_up(state, proposal))
+  breaks = fleet.breaks(after)
+  if not breaks.is_empty() { return :refused(breaks) }
+
+  apply(edit state, environment, proposal)
+  :recorded(after)
+}
+
+fn apply(edit state: State, environment: Environment, proposal: Proposal) {
+  claim proposal.is_applied(old state, state, environment)
+
+  for service, wanted in proposal.changes {
+    invariant every key: (Text, Name) {
+      is_done = key.0 == environment.name and proposal.changes.has(key.1) and not _rest.has(key.1)
+      state.running.row(key)
+        == if is_done { proposal.changes[key.1] } else { (old state).running.row(key) }
+    }
+
+    row = (environment.name, service)
+    if wanted is some(version) {
+      state.running.put(row, version)
+    } else {
+      state.running.remove(row)
+    }
+  }
+}
+
+// Whether `after` has the proposed versions in this environment, and is otherwise as it was.
+spec fn Proposal.is_applied(self, before: State, after: State, environment: Environment) -> Bool {
+  identical(after, State { ..before, running: after.running }) and every key: (Text, Name) {
+    is_proposed = key.0 == environment.name and @changes.has(key.1)
+    after.running.row(key) == if is_proposed { @changes[key.1] } else { before.running.row(key) }
+  }
 }
 
 pub spec fn Proposal.is_registered(self, state: State) -> Bool {

@@ -4,7 +4,7 @@ import server/saved_state { Tx }
 import server/store
 import ./access
 import ./contract { Contract, Name }
-import ./fleet { Fleet, Release }
+import ./fleet { Fleet, Release, is_met }
 
 pub type Environment = testing | production
 pub Environment is Json
@@ -38,16 +38,32 @@ pub spec fn State.release_in(self, environment: Environment, service: Name) -> R
   @registered(service, try @version_in(environment, service))
 }
 
+// Whether `releases` are just those that are recorded as running in this environment.
+pub spec fn State.runs(self, environment: Environment, releases: Fleet) -> Bool {
+  every service: Name {
+    releases.has(service) == (@version_in(environment, service) is not none)
+      and identical(releases.get(service), @release_in(environment, service))
+  }
+}
+
+// Whether each version that runs in this environment is registered, and is sent all that it reads.
+pub spec fn State.is_safe(self, environment: Environment) -> Bool {
+  every service: Name {
+    if @version_in(environment, service) is not none {
+      @release_in(environment, service) is some(release) and every need in release.contract.reads {
+        is_met(need, @release_in(environment, need.producer))
+      }
+    }
+  }
+}
+
 pub fn State.is_running(self, service: Name, version: Name) -> Bool {
   Environment.all.any(environment => @running.get((environment.name, service)) == version)
 }
 
 // What runs in this environment, in the order of the services' names.
 pub fn State.running_in(self, environment: Environment) -> Fleet {
-  claim every service: Name {
-    result.has(service) == (@version_in(environment, service) is not none)
-      and identical(result.get(service), @release_in(environment, service))
-  }
+  claim @runs(environment, result)
 
   var found = Fleet()
   for row in @running.all().under(environment.name) {
