@@ -57,6 +57,10 @@ pub spec fn State.is_safe(self, environment: Environment) -> Bool {
   }
 }
 
+spec fn State.is_valid(self) -> Bool { @is_safe(:testing) and @is_safe(:production) }
+
+pub proof fn new_state_is_valid() { claim State {}.is_valid() }
+
 pub fn State.is_running(self, service: Name, version: Name) -> Bool {
   Environment.all.any(environment => @running.get((environment.name, service)) == version)
 }
@@ -90,22 +94,33 @@ pub State is saved_state.Stored {
     State { contracts, running } = after
 
     are_fixed = contracts.all_changes(before.contracts, (_, was, now) => was is none or now is none)
-    tx.guard_rule("a registered contract never changes", are_fixed)
+    kept_fixed = tx.keeps_rule("a registered contract never changes", are_fixed)
+    proved require kept_fixed
 
     are_kept = contracts.all_changes(before.contracts, ((service, version), _, now) => {
       now is not none or not after.is_running(service, version)
     })
 
-    tx.guard_rule("a running version is never removed", are_kept)
+    kept_registered = tx.keeps_rule("a running version is never removed", are_kept)
+    proved require kept_registered
 
     for environment in Environment.all {
       is_untouched =
         running.all_changes(before.running, ((name, _), _, _) => name != environment.name)
       if is_untouched { continue }
 
-      tx.guard_rule("only a release manager records what runs", tx.role >= access.manager_role)
+      kept_role =
+        tx.keeps_rule("only a release manager records what runs", tx.role >= access.manager_role)
+      proved require kept_role
+
       is_safe = fleet.breaks(after.running_in(environment)).is_empty()
-      tx.guard_rule("every running consumer is satisfied", is_safe)
+      kept_safe = tx.keeps_rule("every running consumer is satisfied", is_safe)
+      proved require kept_safe
+    }
+
+    // The rules above look only at what changed. This says that they add up to a whole that's safe.
+    if not tx.skips_proof {
+      proved require if before.is_valid() { after.is_valid() }
     }
   }
 }
