@@ -3,8 +3,9 @@ import error
 import json { Json }
 import server/http { Request, Response, SignedIn, Staff }
 import server/verbs { Verbs }
+import ./answers { Reader }
 import ./contract { FieldId, FieldName, Name }
-import ./fleet { Changes, Fleet }
+import ./fleet { Changes }
 import ./plan
 import ./proposals { Proposal }
 import ./reports { BreakReport, report_break, report_plan }
@@ -24,20 +25,13 @@ pub fn add_routes(edit router: http.Router<Text>) {
   })
 }
 
-data Running is Json { running: Map<Text, Text> }
-
-fn Running.of(releases: Fleet) -> Running {
-  Running {
-    running: Map.of_pairs(releases.map((service, release) => ("{service}", "{release.version}"))),
-  }
-}
+data Running is Json { running: Map<Name, Name> }
 
 fn show(_: SignedIn<Text>, request: Request, environment: Environment) -> Running {
-  database.read(request, state => Running.of(state.running_in(environment)))
+  database.read(request, state => Running { running: answers.running(state, environment) })
 }
 
 data AskedField is http.Query { producer: Name, message: Name, field: FieldName }
-data Reader { consumer: Text, version: Text }
 data Readers is Json { readers: List<Reader> }
 
 fn list_readers(
@@ -46,23 +40,17 @@ fn list_readers(
   environment: Environment,
   asked: AskedField,
 ) -> Readers {
-  database.read(request, state => {
-    running = state.running_in(environment)
-    id = FieldId { producer: asked.producer, message: asked.message, field: asked.field }
-    consumers = usage.readers(running, id)
-      else fail error.new(404, "Nothing that runs there sends that field.", code: "not_sent")
-    Readers {
-      readers: consumers.map(consumer => Reader { consumer, version: running[consumer].version }),
-    }
-  })
+  id = FieldId { producer: asked.producer, message: asked.message, field: asked.field }
+  readers = database.read(request, state => answers.readers(state, environment, id))
+    else fail error.new(404, "Nothing that runs there sends that field.", code: "not_sent")
+  Readers { readers }
 }
 
 data Unused is Json { unused: List<FieldId> }
 
 fn list_unused(_: SignedIn<Text>, request: Request, environment: Environment) -> Response {
   database.read(request, state => {
-    running = state.running_in(environment)
-    http.json_of(200, Unused { unused: usage.unused(running, running) })
+    http.json_of(200, Unused { unused: answers.unused(state, environment) })
   })
 }
 
@@ -105,7 +93,7 @@ fn record(
     }
 
     match outcome {
-      :recorded(running) => http.json_of(200, Running.of(running))
+      :recorded(running) => http.json_of(200, Running { running: answers.versions(running) })
       :refused(found) => {
         breaks = found.map(report_break)
         refusal = Refusal { error: "breaks_consumers", message: "Nothing was recorded.", breaks }

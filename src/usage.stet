@@ -99,7 +99,7 @@ spec fn is_sent(running: Fleet, id: FieldId) -> Bool {
   running.get(id.producer) is some(release) and lists(release.contract.sends, id)
 }
 
-spec fn lists(sends: Sends, id: FieldId) -> Bool {
+pub spec fn lists(sends: Sends, id: FieldId) -> Bool {
   sends.get(id.message) is some(fields) and fields.has(id.field)
 }
 
@@ -107,7 +107,7 @@ spec fn is_read(running: Fleet, id: FieldId) -> Bool {
   any _, release in running { declares(release.contract.reads, id) }
 }
 
-spec fn declares(reads: [Need], id: FieldId) -> Bool {
+pub spec fn declares(reads: [Need], id: FieldId) -> Bool {
   any need in reads {
     need.producer == id.producer and need.message == id.message and need.field == id.field
   }
