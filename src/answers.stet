@@ -1,7 +1,10 @@
 // What the routes that ask about an environment reply. The claims here tie each reply to the stored
 // rows.
 import ./contract { FieldId, Name }
-import ./fleet { Fleet }
+import ./fleet { Fleet, Release, changed, is_met }
+import ./plan { is_safe_midway, midway }
+import ./proposals { Proposal, look_up }
+import ./reports { PlanReport, Step, report_plan }
 import ./state { Environment, State }
 import ./usage { declares, lists }
 
@@ -53,6 +56,85 @@ pub fn unused(state: State, environment: Environment) -> List<FieldId> {
   usage.unused(releases, releases)
 }
 
+pub fn plan_for(state: State, environment: Environment, proposal: Proposal) -> PlanReport {
+  claim succeeds == proposal.is_registered(state)
+  claim if look_up(state, proposal) returns asked {
+    before = state.running_in(environment)
+    succeeds
+      and result.tells(plan.make(before, asked), asked)
+      and result.unused == usage.unused(before, changed(before, asked))
+  }
+
+  // The harm that a plan must never do: someone follows its order partway, or drops a field that it
+  // calls unused, and a running consumer breaks.
+  claim if succeeds and result.verdict is :safe {
+    every count in 0..=result.order.size {
+      is_safe_after(state, environment, result.order[..count])
+    }
+  }
+
+  claim if succeeds {
+    every id in result.unused { not is_read(state, environment, id) }
+  }
+
+  releases = state.running_in(environment)
+  changes = look_up(state, proposal)
+  after = changed(releases, changes)
+  found = plan.make(releases, changes)
+  report = report_plan(found, changes, usage.unused(releases, after))
+  spec order = if found is :ordered(services) { services } else { [] }
+  prove every service, _ in changes {
+    identical(after.get(service), changes[service])
+      and identical(
+        changes[service],
+        if changes[service] is some(release) {
+          state.registered(service, release.version)
+        } else {
+          none
+        },
+      )
+  }
+
+  prove report.order.size == order.size
+  prove every at, step in report.order {
+    step.service == order[at] and identical(after.get(step.service), deployed_by(state, step))
+  }
+
+  prove every count in 0..=order.size { is_safe_midway(releases, after, order[..count]) }
+  prove every count in 0..=order.size {
+    is_safe_after(state, environment, report.order[..count])
+  } by {
+    steps_are_safe(state, environment, releases, after, order[..count], report.order[..count])
+  }
+
+  report
+}
+
+spec fn is_safe_after(state: State, environment: Environment, steps: [Step]) -> Bool {
+  every service: Name {
+    if release_after(state, environment, steps, service) is some(release) {
+      every need in release.contract.reads {
+        is_met(need, release_after(state, environment, steps, need.producer))
+      }
+    }
+  }
+}
+
+spec fn release_after(
+  state: State,
+  environment: Environment,
+  steps: [Step],
+  service: Name,
+) -> Release? {
+  at = steps.find_where(step => step.service == service)
+    else return state.release_in(environment, service)
+  deployed_by(state, steps[at])
+}
+
+spec fn deployed_by(state: State, step: Step) -> Release? {
+  state.registered(step.service, try step.version)
+}
+
 spec fn is_sent(state: State, environment: Environment, id: FieldId) -> Bool {
   state.release_in(environment, id.producer) is some(release) and lists(release.contract.sends, id)
 }
@@ -63,4 +145,29 @@ spec fn reads(state: State, environment: Environment, service: Name, id: FieldId
 
 spec fn is_read(state: State, environment: Environment, id: FieldId) -> Bool {
   any service: Name { reads(state, environment, service, id) }
+}
+
+proof fn steps_are_safe(
+  state: State,
+  environment: Environment,
+  before: Fleet,
+  after: Fleet,
+  done: [Name],
+  steps: [Step],
+) {
+  require state.runs(environment, before),
+    is_safe_midway(before, after, done),
+    steps.size == done.size
+  require every at, step in steps {
+    step.service == done[at] and identical(after.get(step.service), deployed_by(state, step))
+  }
+
+  claim is_safe_after(state, environment, steps)
+
+  prove every service: Name {
+    identical(
+      release_after(state, environment, steps, service),
+      midway(before, after, done, service),
+    )
+  }
 }

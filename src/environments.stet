@@ -5,12 +5,9 @@ import server/http { Request, Response, SignedIn, Staff }
 import server/verbs { Verbs }
 import ./answers { Reader }
 import ./contract { FieldId, FieldName, Name }
-import ./fleet { Changes }
-import ./plan
 import ./proposals { Proposal }
-import ./reports { BreakReport, report_break, report_plan }
-import ./state { database, Environment, State }
-import ./usage
+import ./reports { BreakReport, report_breaks }
+import ./state { database, Environment }
 
 pub fn add_routes(edit router: http.Router<Text>) {
   router.read("GET /environments/:environment", show)
@@ -54,10 +51,6 @@ fn list_unused(_: SignedIn<Text>, request: Request, environment: Environment) ->
   })
 }
 
-fn look_up(state: State, proposal: Proposal) -> Changes {
-  proposals.look_up(state, proposal) catch e { fail unregistered(e.service) }
-}
-
 fn unregistered(service: Str) -> error.Error {
   error.with_field(
     error.new(422, "That isn't registered.", code: "not_registered"),
@@ -72,10 +65,8 @@ fn make_plan(
   proposal: Proposal,
 ) -> Response {
   database.read(request, state => {
-    running = state.running_in(environment)
-    changes = look_up(state, proposal)
-    unused = usage.unused(running, fleet.changed(running, changes))
-    http.json_of(200, report_plan(plan.make(running, changes), changes, unused))
+    report = answers.plan_for(state, environment, proposal) catch e { fail unregistered(e.service) }
+    http.json_of(200, report)
   })
 }
 
@@ -95,7 +86,7 @@ fn record(
     match outcome {
       :recorded(running) => http.json_of(200, Running { running: answers.versions(running) })
       :refused(found) => {
-        breaks = found.map(report_break)
+        breaks = report_breaks(found)
         refusal = Refusal { error: "breaks_consumers", message: "Nothing was recorded.", breaks }
         http.json(409, json.encode(refusal))
       }

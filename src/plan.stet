@@ -188,7 +188,7 @@ spec fn keeps_proposed_order(before: Fleet, after: Fleet, changes: Changes, orde
 }
 
 // Whether every running consumer is satisfied when only the services in `done` have changed.
-spec fn is_safe_midway(before: Fleet, after: Fleet, done: [Name]) -> Bool {
+pub spec fn is_safe_midway(before: Fleet, after: Fleet, done: [Name]) -> Bool {
   every consumer: Name {
     if midway(before, after, done, consumer) is some(release) {
       every need in release.contract.reads {
@@ -198,7 +198,7 @@ spec fn is_safe_midway(before: Fleet, after: Fleet, done: [Name]) -> Bool {
   }
 }
 
-spec fn midway(before: Fleet, after: Fleet, done: [Name], service: Name) -> Release? {
+pub spec fn midway(before: Fleet, after: Fleet, done: [Name], service: Name) -> Release? {
   if done.has(service) { after.get(service) } else { before.get(service) }
 }
 

@@ -1,6 +1,7 @@
 // How findings are written in replies.
 import json { Json }
-import ./contract { FieldId }
+import ./compatibility { Problem }
+import ./contract { FieldId, Name }
 import ./fleet { Break, Changes }
 import ./plan { Plan }
 
@@ -15,6 +16,8 @@ pub data BreakReport is Json {
 }
 
 pub fn report_break(found: Break) -> BreakReport {
+  claim result.tells(found)
+
   need = found.need()
   (problem, detail) = match found.problem {
     :producer_not_running => ("producer_not_running", "its producer wouldn't be running")
@@ -37,10 +40,42 @@ pub fn report_break(found: Break) -> BreakReport {
   }
 }
 
+spec fn BreakReport.tells(self, found: Break) -> Bool {
+  need = found.release.contract.reads[found.need_index]
+  @consumer == found.consumer
+    and @version == found.release.version
+    and @producer == need.producer
+    and @message == need.message
+    and @field == need.field
+    and is_code_of(@problem, found.problem)
+}
+
+spec fn is_code_of(code: Str, problem: Problem) -> Bool {
+  match problem {
+    :producer_not_running => code == "producer_not_running"
+    :not_sent => code == "not_sent"
+    :wrong_type(_) => code == "wrong_type"
+    :may_be_absent => code == "may_be_absent"
+    :any_text => code == "any_text"
+    :unhandled_choice(_) => code == "unhandled_choice"
+    :missing_choice(_) => code == "missing_choice"
+  }
+}
+
+pub fn report_breaks(found: [Break]) -> List<BreakReport> {
+  claim tell_each(result, found)
+
+  found.map(report_break)
+}
+
+spec fn tell_each(reports: [BreakReport], found: [Break]) -> Bool {
+  reports.size == found.size and every at, report in reports { report.tells(found[at]) }
+}
+
 pub type Verdict = safe | breaks_consumers | no_safe_order
 
 // The version is null for a step that stops the service.
-pub data Step { service: Text, version: Text? }
+pub data Step { service: Name, version: Name? }
 pub Step is Json { writes_null = true }
 
 // Taking `step` before `before` causes the break.
@@ -55,6 +90,8 @@ pub data PlanReport is Json {
 }
 
 pub fn report_plan(plan: Plan, changes: Changes, take unused: List<FieldId>) -> PlanReport {
+  claim result.tells(plan, changes) and result.unused == old unused
+
   match plan {
     :ordered(services) => {
       order = services.map(service => Step { service, version: changes[service]?.version })
@@ -62,7 +99,7 @@ pub fn report_plan(plan: Plan, changes: Changes, take unused: List<FieldId>) -> 
     }
     :blocked(found) => PlanReport {
       verdict: :breaks_consumers,
-      breaks: found.map(report_break),
+      breaks: report_breaks(found),
       unused,
     }
     :deadlocked(found) => {
@@ -74,5 +111,33 @@ pub fn report_plan(plan: Plan, changes: Changes, take unused: List<FieldId>) -> 
 
       PlanReport { verdict: :no_safe_order, conflicts, unused }
     }
+  }
+}
+
+// Whether the report has all of the plan, and nothing else.
+pub spec fn PlanReport.tells(self, plan: Plan, changes: Changes) -> Bool {
+  match plan {
+    :ordered(services) => @verdict is :safe
+      and @breaks.is_empty()
+      and @conflicts.is_empty()
+      and @order.size == services.size
+      and every at, step in @order {
+        step.service == services[at]
+          and changes.get(step.service) is some(change)
+          and step.version == change?.version
+      }
+    :blocked(found) => @verdict is :breaks_consumers
+      and @order.is_empty()
+      and @conflicts.is_empty()
+      and tell_each(@breaks, found)
+    :deadlocked(found) => @verdict is :no_safe_order
+      and @order.is_empty()
+      and @breaks.is_empty()
+      and @conflicts.size == found.size
+      and every at, report in @conflicts {
+        report.step == found[at].step
+          and report.before == found[at].first
+          and report.breaks.tells(found[at].reason)
+      }
   }
 }
