@@ -1,8 +1,8 @@
 // What the routes that ask about an environment reply. The claims here tie each reply to the stored
 // rows.
 import ./contract { FieldId, Name }
-import ./fleet { Fleet, Release, changed, is_met }
-import ./plan { is_safe_midway, midway }
+import ./fleet { Changes, Fleet, Release, changed, is_met }
+import ./plan { Plan, is_safe_midway, is_safe_order, midway }
 import ./proposals { Proposal, look_up }
 import ./reports { PlanReport, Step, report_plan }
 import ./state { Environment, State }
@@ -82,31 +82,13 @@ pub fn plan_for(state: State, environment: Environment, proposal: Proposal) -> P
   after = changed(releases, changes)
   found = plan.make(releases, changes)
   report = report_plan(found, changes, usage.unused(releases, after))
-  spec order = if found is :ordered(services) { services } else { [] }
-  prove every service, _ in changes {
-    identical(after.get(service), changes[service])
-      and identical(
-        changes[service],
-        if changes[service] is some(release) {
-          state.registered(service, release.version)
-        } else {
-          none
-        },
-      )
+  prove every service, change in changes {
+    if change is some(release) {
+      identical(change, state.registered(service, release.version))
+    }
   }
 
-  prove report.order.size == order.size
-  prove every at, step in report.order {
-    step.service == order[at] and identical(after.get(step.service), deployed_by(state, step))
-  }
-
-  prove every count in 0..=order.size { is_safe_midway(releases, after, order[..count]) }
-  prove every count in 0..=order.size {
-    is_safe_after(state, environment, report.order[..count])
-  } by {
-    steps_are_safe(state, environment, releases, after, order[..count], report.order[..count])
-  }
-
+  proof reported_order_is_safe(state, environment, releases, after, changes, found, report)
   report
 }
 
@@ -145,6 +127,39 @@ spec fn reads(state: State, environment: Environment, service: Name, id: FieldId
 
 spec fn is_read(state: State, environment: Environment, id: FieldId) -> Bool {
   any service: Name { reads(state, environment, service, id) }
+}
+
+proof fn reported_order_is_safe(
+  state: State,
+  environment: Environment,
+  before: Fleet,
+  after: Fleet,
+  changes: Changes,
+  found: Plan,
+  report: PlanReport,
+) {
+  require state.runs(environment, before), report.tells(found, changes)
+  require if found is :ordered(order) { is_safe_order(before, after, order) }
+  require every service, change in changes {
+    identical(after.get(service), change)
+      and if change is some(release) {
+        identical(change, state.registered(service, release.version))
+      }
+  }
+
+  claim if report.verdict is :safe {
+    every count in 0..=report.order.size {
+      is_safe_after(state, environment, report.order[..count])
+    }
+  }
+
+  if found is :ordered(order) {
+    prove every count in 0..=order.size {
+      is_safe_after(state, environment, report.order[..count])
+    } by {
+      steps_are_safe(state, environment, before, after, order[..count], report.order[..count])
+    }
+  }
 }
 
 proof fn steps_are_safe(

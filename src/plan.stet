@@ -171,7 +171,7 @@ spec fn has_each_once(order: [Name], changes: Changes) -> Bool {
     and every service, _ in changes { order.has(service) }
 }
 
-spec fn is_safe_order(before: Fleet, after: Fleet, order: [Name]) -> Bool {
+pub spec fn is_safe_order(before: Fleet, after: Fleet, order: [Name]) -> Bool {
   every count in 0..=order.size { is_safe_midway(before, after, order[..count]) }
 }
 

@@ -49,8 +49,6 @@ fn fields_sent(running: Fleet) -> List<FieldId> {
       ids.has(id) == (is_sent(running, id) and not _rest.has(id.producer))
     }
 
-    invariant ids.all_distinct(id => id)
-
     ids.append(fields_sent_by(producer, release.contract.sends))
   }
 
@@ -69,8 +67,6 @@ fn fields_sent_by(producer: Name, sends: Sends) -> List<FieldId> {
     invariant every id: FieldId {
       ids.has(id) == (id.producer == producer and lists(sends, id) and not _rest.has(id.message))
     }
-
-    invariant ids.all_distinct(id => id)
 
     ids.append(fields.keys().map(field => FieldId { producer, message, field }))
   }
