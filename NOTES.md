@@ -27,7 +27,7 @@
 ## Other rules
 - A message belongs to its producer. Two services' messages of the same name have nothing in common.
 - A field that's read as `optional` still counts as read, and its producer can't drop it.
-- A field has one break for each reader, with the first problem that's found.
+- A field has one break for each reader, with the first problem in README.md's table that applies.
 - Of the steps that are ready, the one that was proposed first goes first. A change to what already runs
   is still a step.
 - A plan reserves nothing. Each deployment is judged again as it's recorded.

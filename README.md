@@ -82,23 +82,44 @@ A consumer is satisfied when, for each field that it reads:
 
 ## What's proved, and what isn't
 
-Given what runs in an environment and the proposed changes, it's **proved** that:
+**Proved for every route,** including any that's added later, and also checked on every save:
+
+- In both environments, every running consumer is satisfied. That's true of an empty registry, and no
+  change can make it false.
+- A contract is never edited, and a running version is never removed.
+- Only a caller with the manager's role changes what runs.
+
+**Proved of each answer,** from the stored rows of the environment that was asked about and the
+versions that were proposed:
 
 - A field is accepted exactly by the rules above, and then can't hold a value that the consumer's
   declaration rules out.
-- The breaks that are found are all the unmet needs of the consumers that would run, and nothing else.
+- A deployment of registered versions is accepted exactly when every consumer would be satisfied after
+  it. Then just the proposed changes are made, in just that environment. Otherwise nothing changes.
+- The `breaks` are all the unmet needs of the consumers that would run, and nothing else. A field has
+  one for each reader that would break, and its `problem` is the first in the table that applies.
 - An offered order has each change once, and leaves every running consumer satisfied after each step.
+  A step goes ahead of one that was proposed before it only if taking that one would break a consumer.
 - `no_safe_order` is the verdict only if no order of those changes is safe.
+- Each of the `conflicts` is a real break when `step` is taken before the other, and is listed once.
+  None is missing between the steps that were found to be on a cycle. Finding the cycles is only tested.
 - The unused fields are exactly those that are sent and that no running consumer declares, and a
-  field's readers are exactly those that declare it. In a plan, that's the fields sent after the
-  changes that nobody declares before or after.
+  field's readers are exactly those that declare it. Neither list has a repeat. In a plan, the unused
+  fields are those sent after the changes that nobody declares before or after.
 
-The proofs are about the answers that are returned. That there is an answer, and no crash, is tested.
+**Where the proofs stop.** They run from a request's parsed values to the records in its reply
+(src/answers.stet, src/proposals.stet and src/reports.stet), and take the store's word for its tables.
+They're about the answers that are returned, so they don't rule out a crash or a request that runs out
+of time or memory.
 
-**Checked on every save:** every running consumer is satisfied, only a manager changes what runs, a
-contract is never edited, and a running version is never removed.
+**Only tested:**
 
-**Only tested:** loading the right environment and versions, and writing the replies (both against a
-model that tries every order); which `problem` and `conflicts` are reported; tokens and roles; requests
-that race; and crashes and disk faults. The largest run, slow/largest.sh, has 500 services that each
-send and read 1,000 fields. It took about 2 GB of memory, and 2.4 s for its slowest reply.
+- Reading requests, the handlers that pass them on, statuses and JSON. The server is compared with a
+  model that tries every order, on random registries with types, optional fields, choices and two
+  messages. It checks plans, deployments, what runs, readers and unused fields, in both environments.
+- Finding the cycles, by that model and on every way that four steps can wait for each other.
+- By examples: which contracts are refused, registering, listing and removing versions, the wording of
+  a `detail`, and which token has which role.
+- By simulation: requests that race, and that an acknowledged deployment outlasts crashes and disk faults.
+- Size. The largest run, slow/largest.sh, has 500 services that each send and read 1,000 fields. It took
+  about 2 GB of memory, and 2.4 s for its slowest reply.
