@@ -22,6 +22,14 @@ test "a contract can be sent again, but not changed, even after a power loss" {
   })
 }
 
+test "a contract can be sent again with its reads in another order" {
+  with_server(() => {
+    (id, total) = (read_of("id"), read_of("total"))
+    expect scenes.register("billing", "1", `{"reads":[` + id + "," + total + "]}").status() == 201
+    expect scenes.register("billing", "1", `{"reads":[` + total + "," + id + "]}").status() == 200
+  })
+}
+
 test "registering takes an engineer's or a manager's token" {
   with_server(() => {
     path = "/services/orders/versions/1"
