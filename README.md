@@ -45,7 +45,7 @@ Each variable is a list of `name:token` pairs, separated by commas. Choose your 
 
 | Route | What it does |
 |-|-|
-| `PUT /services/:service/versions/:version` | Registers a contract. 201, or 200 for the same one again, or 409 for a different one |
+| `PUT /services/:service/versions/:version` | Registers a contract. 201, or 200 for the same one again in any order, or 409 for a different one |
 | `GET /services/:service/versions/:version` | Shows it |
 | `DELETE /services/:service/versions/:version` | Removes it, or 409 if it's running. Managers only |
 | `GET /versions?service=&limit=&from=` | Lists versions. All three are optional, and `from` takes a page's `next` |
@@ -118,8 +118,9 @@ of time or memory.
   model that tries every order, on random registries with types, optional fields, choices and two
   messages. It checks plans, deployments, what runs, readers and unused fields, in both environments.
 - Finding the cycles, by that model and on every way that four steps can wait for each other.
-- By examples: which contracts are refused, registering, listing and removing versions, the wording of
-  a `detail`, and which token has which role.
+- Registering a version again, on random contracts that are reordered or differ in one thing.
+- By examples: which contracts are refused, listing and removing versions, the wording of a `detail`,
+  and which token has which role.
 - By simulation: requests that race, and that an acknowledged deployment outlasts crashes and disk faults.
 - Size. The largest run, slow/largest.sh, has 500 services that each send and read 1,000 fields. It took
   about 2 GB of memory, and 2.4 s for its slowest reply.

@@ -83,3 +83,10 @@ pub data Contract { sends: Sends = Map(), reads: Reads = [] }
 pub Contract is Json
 pub Shape is Json
 pub Need is Json
+
+// Unlike `==`, this ignores the order of the reads, which means nothing.
+pub fn Contract.declares_the_same(self, other: Contract) -> Bool {
+  @sends == other.sends and by_field(@reads) == by_field(other.reads)
+}
+
+fn by_field(reads: Reads) -> Map<FieldId, Need> { Map.of(reads, need => (need.field_id(), need)) }

@@ -24,7 +24,7 @@ fn register(
 ) -> Response {
   database.write(request, caller, (state, _) => {
     if state.contracts.get((service, version)) is some(registered) {
-      if registered.value != contract {
+      if not registered.value.declares_the_same(contract) {
         fail error.conflict(
           "That version has another contract. Register a new version.",
           code: "version_taken",
