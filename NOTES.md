@@ -12,6 +12,20 @@
   coming. A consumer can declare either or both.
 - **Does a plan list the fields that are unused before it, or after it?** We list only those that are
   both, so nothing on the list is read by a consumer that's still running.
+- **Is a field unused in production while a consumer in testing reads it?** We say so, since each
+  environment is judged alone. Dropping it blocks that consumer's release. The other reading is to list
+  only the fields that nobody reads in either.
+- **May a removed version's name be registered again, with another contract?** We allow it, so a manager
+  can undo a mistake. But a rollback to that name is then judged by the new contract, and any engineer
+  can supply that. The alternative is to retire the name for good.
+- **Does reading an `object` count as reading what's inside it?** No: paths have to match exactly. So a
+  change inside an `object` goes unseen, and a producer that goes from `buyer` to `buyer.email` has to be
+  deployed together with its readers, even if its messages are the same.
+- **Does a producer that lists no `choices` meet a consumer's `needs`?** We say so, as it may send any
+  text. So dropping a needed choice is refused, but dropping the whole list isn't. The alternative is to
+  refuse both, as we do for `handles`.
+- **Should a contract that no producer could satisfy be refused,** as when it `needs` a value that isn't
+  in its `handles`? It's registered, and then every deployment of it is refused.
 
 ## Rules that must always hold
 1. No recorded deployment breaks a running consumer, even when managers record at the same time.
@@ -20,7 +34,7 @@
 3. Every step of an offered order leaves all running consumers satisfied, and the steps are exactly the
    changes that were proposed.
 4. If there's a safe order, one is offered.
-5. A field is listed as unused exactly when no running consumer declares it.
+5. A field is listed as unused exactly when no consumer running in that environment declares it.
 6. What a registered version sends and reads never changes, and it can't be removed while it runs.
 7. Only release managers change what's recorded as running, and what was acknowledged isn't lost.
 
@@ -33,6 +47,6 @@
 - A plan reserves nothing. Each deployment is judged again as it's recorded.
 - A recorded deployment is judged only by where it ends, so changes with no safe order can be recorded together.
 - Any engineer may register any service, and read everything. Token holders are trusted, and have no quota.
-- The name of a removed version can be registered again, with another contract.
+- Two contracts are the same if they differ only in order, or in whether a default is written out.
 - Names are case-sensitive. A service's, version's or message's is 1 to 100 letters, digits or `._-+`,
   and starts with a letter or digit. A field's name or a choice is at most 200 bytes.

@@ -41,7 +41,8 @@ Each variable is a list of `name:token` pairs, separated by commas. Choose your 
 
 ## Routes
 
-`:env` is `testing` or `production`. Every route but `GET /healthz` needs a bearer token.
+`:env` is `testing` or `production`. Every route but `GET /healthz` needs a bearer token. In a query,
+write a name's `+` as `%2B`.
 
 | Route | What it does |
 |-|-|
@@ -86,14 +87,15 @@ A consumer is satisfied when, for each field that it reads:
 
 - In both environments, every running consumer is satisfied. That's true of an empty registry, and no
   change can make it false.
-- A contract is never edited, and a running version is never removed.
+- A contract is never edited, and a running version is never removed. But once a version is removed,
+  its name can be registered again with another contract.
 - Only a caller with the manager's role changes what runs.
 
 **Proved of each answer,** from the stored rows of the environment that was asked about and the
 versions that were proposed:
 
-- A field is accepted exactly by the rules above, and then can't hold a value that the consumer's
-  declaration rules out.
+- A field is accepted exactly by the rules above, and then its producer declares no value that the
+  consumer's declaration rules out. That says nothing of what's inside an `object`.
 - A deployment of registered versions is accepted exactly when every consumer would be satisfied after
   it. Then just the proposed changes are made, in just that environment. Otherwise nothing changes.
 - The `breaks` are all the unmet needs of the consumers that would run, and nothing else. A field has
@@ -119,8 +121,9 @@ of time or memory.
   messages. It checks plans, deployments, what runs, readers and unused fields, in both environments.
 - Finding the cycles, by that model and on every way that four steps can wait for each other.
 - Registering a version again, on random contracts that are reordered or differ in one thing.
-- By examples: which contracts are refused, listing and removing versions, the wording of a `detail`,
-  and which token has which role.
+- By examples: which contracts are refused, listing and removing versions, that only a manager removes
+  one, the wording of a `detail`, and which token has which role.
 - By simulation: requests that race, and that an acknowledged deployment outlasts crashes and disk faults.
 - Size. The largest run, slow/largest.sh, has 500 services that each send and read 1,000 fields. It took
-  about 2 GB of memory, and 2.4 s for its slowest reply.
+  about 2 GB of memory, and 2.4 s for its slowest reply. A plan's time grows with the square of its
+  steps: about 0.1 s for 2,000, and 6 s for 19,000.

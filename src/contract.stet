@@ -4,7 +4,7 @@ import json { Json }
 const name_characters =
   ascii_set_where(c => c.is_letter() or c.is_digit() or c is '.' | '_' | '-' | '+')
 
-// The name of a service, a version or a message. It can go in a URL as it is.
+// The name of a service, a version or a message. It can go in a URL's path as it is.
 pub type Name = Text
   where is_name(it), "must be 1 to 100 letters, digits or ._-+, and start with a letter or digit"
 
