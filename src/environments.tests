@@ -1,5 +1,5 @@
 import tasks
-import server/scenarios { power_loss, start }
+import server/scenarios { Reply, power_loss, start }
 import ./scenes { ask_plan, deploy, engineer, proposal, publish, running }
 
 with scenarios
@@ -78,19 +78,68 @@ test "whatever fails, a deployment is recorded whole or not at all, and kept onc
   })
 }
 
-fn unused(environment: Str) -> List<Text> {
-  reply = engineer().get("/environments/{environment}/unused")
+fn unused_in(reply: Reply) -> List<Text> {
   List.filled_by(reply.int_at("unused.size"), at => reply.text_at("unused.{at}.field"))
 }
 
-test "a field is unused once its last reader in that environment has gone" {
+fn unused(environment: Str) -> List<Text> {
+  unused_in(engineer().get("/environments/{environment}/unused"))
+}
+
+test "a field is unused once its last reader has gone" {
   with_shop(() => {
     expect engineer().get("/environments/production/unused").body
       == `{"unused":[{"producer":"orders","message":"Event","field":"fax"}]}`
     expect deploy(`"orders":"1"`, "testing").status() == 200
-    expect unused("testing") == ["id", "total", "fax"]
+    expect unused("testing") == ["fax"]
     expect deploy(`"billing":"2"`).status() == 200
-    expect unused("production") == ["total", "fax"]
+    expect unused("production") == ["total", "fax"] and unused("testing") == ["total", "fax"]
+  })
+}
+
+test "a field isn't unused while the other environment reads it, but that blocks no change" {
+  scenes.with_server(() => {
+    publish("orders", "1", sends: ["id", "fax", "note", "gift"])
+    publish("orders", "2", sends: ["id", "fax", "gift"])
+    publish("billing", "1", reads: ["orders.id", "orders.fax"])
+    publish("billing", "2", reads: ["orders.id", "orders.note"])
+    expect deploy(`"orders":"1","billing":"1"`).status() == 200
+    expect deploy(`"orders":"1","billing":"2"`, "testing").status() == 200
+    for environment in ["testing", "production"] {
+      expect unused(environment) == ["gift"] and unused_in(ask_plan("", environment)) == ["gift"]
+    }
+
+    // Readers and verdicts are about one environment.
+    readers = "readers?producer=orders&message=Event&field=note"
+    expect engineer().get("/environments/production/{readers}").json_at("readers") == "[]"
+    expect engineer().get("/environments/testing/{readers}").json_at("readers")
+      == `[{"consumer":"billing","version":"2"}]`
+
+    allowed = ask_plan(`"orders":"2"`)
+    expect allowed.text_at("verdict") == "safe" and unused_in(allowed) == ["gift"]
+    expect deploy(`"orders":"2"`).status() == 200
+
+    blocked = ask_plan(`"orders":"2"`, "testing")
+    expect blocked.text_at("verdict") == "breaks_consumers" and unused_in(blocked) == ["gift"]
+    expect blocked.json_at("breaks")
+      == `[{"consumer":"billing","version":"2","producer":"orders","message":"Event",`
+        + `"field":"note","problem":"not_sent","detail":"it wouldn't be sent"}]`
+
+    // A reader counts until it's recorded as stopped.
+    stopping = ask_plan(`"billing":null`, "testing")
+    expect stopping.text_at("verdict") == "safe" and unused_in(stopping) == ["gift"]
+    expect deploy(`"billing":null`, "testing").status() == 200
+    expect unused("testing") == ["note", "gift"] and unused("production") == ["gift"]
+
+    expect deploy(`"billing":null`).status() == 200
+    power_loss()
+    start([])
+    expect unused("testing") == ["id", "fax", "note", "gift"]
+    expect unused("production") == ["id", "fax", "gift"]
+
+    // A proposed reader counts only in its own plan.
+    expect unused_in(ask_plan(`"billing":"1"`, "testing")) == ["note", "gift"]
+    expect unused("production") == ["id", "fax", "gift"]
   })
 }
 
