@@ -47,7 +47,7 @@ pub fn readers(state: State, environment: Environment, id: FieldId) -> List<Read
 
 pub fn unused(state: State, environment: Environment) -> List<FieldId> {
   claim every id: FieldId {
-    result.has(id) == (is_sent(state, environment, id) and not is_read(state, environment, id))
+    result.has(id) == (is_sent(state, environment, id) and not is_read(state, id))
   }
 
   claim result.all_distinct(id => id)
@@ -59,10 +59,15 @@ pub fn unused(state: State, environment: Environment) -> List<FieldId> {
 pub fn plan_for(state: State, environment: Environment, proposal: Proposal) -> PlanReport {
   claim succeeds == proposal.is_registered(state)
   claim if look_up(state, proposal) returns asked {
-    before = state.running_in(environment)
-    succeeds
-      and result.tells(plan.make(before, asked), asked)
-      and result.unused == usage.unused(before, changed(before, asked))
+    succeeds and result.tells(plan.make(state.running_in(environment), asked), asked)
+  }
+
+  claim if look_up(state, proposal) returns asked {
+    goal = changed(state.running_in(environment), asked)
+    succeeds and result.unused.all_distinct(id => id) and every id: FieldId {
+      result.unused.has(id)
+        == (usage.is_sent(goal, id) and not usage.is_read(goal, id) and not is_read(state, id))
+    }
   }
 
   // The harm that a plan must never do: someone follows its order partway, or drops a field that it
@@ -74,7 +79,7 @@ pub fn plan_for(state: State, environment: Environment, proposal: Proposal) -> P
   }
 
   claim if succeeds {
-    every id in result.unused { not is_read(state, environment, id) }
+    every id in result.unused { not is_read(state, id) }
   }
 
   releases = state.running_in(environment)
@@ -125,8 +130,11 @@ spec fn reads(state: State, environment: Environment, service: Name, id: FieldId
   state.release_in(environment, service) is some(release) and declares(release.contract.reads, id)
 }
 
-spec fn is_read(state: State, environment: Environment, id: FieldId) -> Bool {
-  any service: Name { reads(state, environment, service, id) }
+// Whether a consumer that runs in any environment declares the field.
+spec fn is_read(state: State, id: FieldId) -> Bool {
+  any environment: Environment {
+    any service: Name { reads(state, environment, service, id) }
+  }
 }
 
 proof fn reported_order_is_safe(

@@ -85,7 +85,7 @@ pub fn draw_steps(edit rng: Rng) -> List<Step> {
 
 // What a plan exercises.
 fn cases_in(catalog: Catalog, running: Running, steps: List<Step>) -> List<Text> {
-  plan = model.plan(catalog, running, steps)
+  plan = model.plan(catalog, running, Running(), steps)
   var cases = [plan.verdict] + plan.breaks.map(broken => broken.problem)
   if plan.verdict == "safe" and plan.order != steps { cases.push("reordered") }
   if 0 < plan.conflicts.size < model.clashes(catalog, running, steps).size {

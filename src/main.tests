@@ -45,8 +45,14 @@ fn compare_deployment(catalog: Catalog, edit running: Running, environment: Str,
 }
 
 // Asks for a plan, and follows its order if it has one. Otherwise it records the steps together.
-fn try_release(catalog: Catalog, edit running: Running, environment: Str, steps: [Step]) {
-  plan = model.plan(catalog, running, steps)
+fn try_release(
+  catalog: Catalog,
+  edit running: Running,
+  elsewhere: Running,
+  environment: Str,
+  steps: [Step],
+) {
+  plan = model.plan(catalog, running, elsewhere, steps)
   compare_plan(ask_plan(as_changes(steps), environment), plan)
   if plan.verdict == "safe" {
     for step in plan.order {
@@ -57,10 +63,10 @@ fn try_release(catalog: Catalog, edit running: Running, environment: Str, steps:
   }
 }
 
-fn compare_environment(catalog: Catalog, running: Running, environment: Str) {
+fn compare_environment(catalog: Catalog, running: Running, elsewhere: Running, environment: Str) {
   expect running_in(engineer().get("/environments/{environment}")) == running
   expect listed<Field>(engineer().get("/environments/{environment}/unused"), "unused")
-    == sorted(model.unused(catalog, running))
+    == sorted(model.unused(catalog, running, elsewhere))
 }
 
 fn compare_readers(catalog: Catalog, running: Running, environment: Str, field: Field) {
@@ -82,17 +88,18 @@ test "plans, deployments and readers agree with a model that tries every order" 
       expect scenes.register(service, version, json.encode(declared)).status() == 201
     }
 
-    var environments = Map.of_pairs([("testing", Running()), ("production", Running())])
+    var testing = Running(), production = Running()
     for _ in 0..6 {
-      for environment, edit running in environments {
-        try_release(catalog, edit running, environment, draws.draw_steps(edit rng))
-        compare_environment(catalog, running, environment)
-      }
+      try_release(catalog, edit testing, production, "testing", draws.draw_steps(edit rng))
+      compare_environment(catalog, testing, production, "testing")
+      try_release(catalog, edit production, testing, "production", draws.draw_steps(edit rng))
+      compare_environment(catalog, production, testing, "production")
     }
 
-    for environment, running in environments {
-      compare_environment(catalog, running, environment)
-      for field in draws.all_fields() { compare_readers(catalog, running, environment, field) }
+    compare_environment(catalog, testing, production, "testing")
+    for field in draws.all_fields() {
+      compare_readers(catalog, testing, "testing", field)
+      compare_readers(catalog, production, "production", field)
     }
   })
 }

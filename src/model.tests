@@ -82,8 +82,11 @@ pub fn readers(catalog: Catalog, running: Running, field: Field) -> List<Reader>
   found
 }
 
-pub fn unused(catalog: Catalog, running: Running) -> List<Field> {
-  sent(catalog, running).filter(field => readers(catalog, running, field).is_empty())
+// `elsewhere` is what runs in the other environment.
+pub fn unused(catalog: Catalog, running: Running, elsewhere: Running) -> List<Field> {
+  sent(catalog, running).filter(field => {
+    readers(catalog, running, field).is_empty() and readers(catalog, elsewhere, field).is_empty()
+  })
 }
 
 fn problem(catalog: Catalog, running: Running, read: Read) -> Text? {
@@ -156,9 +159,10 @@ fn leads_to(waits: [Conflict], from: Str, to: Str) -> Bool {
   })
 }
 
-pub fn plan(catalog: Catalog, running: Running, steps: [Step]) -> Plan {
+pub fn plan(catalog: Catalog, running: Running, elsewhere: Running, steps: [Step]) -> Plan {
   after = after_steps(running, steps)
-  unread = unused(catalog, after).filter(field => readers(catalog, running, field).is_empty())
+  unread =
+    unused(catalog, after, elsewhere).filter(field => readers(catalog, running, field).is_empty())
   breaks = broken(catalog, after)
   if not breaks.is_empty() {
     return Plan { verdict: "breaks_consumers", breaks, unused: unread }

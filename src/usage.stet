@@ -91,7 +91,7 @@ fn fields_read(running: Fleet) -> Set<FieldId> {
   ids
 }
 
-spec fn is_sent(running: Fleet, id: FieldId) -> Bool {
+pub spec fn is_sent(running: Fleet, id: FieldId) -> Bool {
   running.get(id.producer) is some(release) and lists(release.contract.sends, id)
 }
 
@@ -99,7 +99,7 @@ pub spec fn lists(sends: Sends, id: FieldId) -> Bool {
   sends.get(id.message) is some(fields) and fields.has(id.field)
 }
 
-spec fn is_read(running: Fleet, id: FieldId) -> Bool {
+pub spec fn is_read(running: Fleet, id: FieldId) -> Bool {
   any _, release in running { declares(release.contract.reads, id) }
 }
 
