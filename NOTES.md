@@ -12,9 +12,6 @@
   coming. A consumer can declare either or both.
 - **Does a plan list the fields that are unused before it, or after it?** We list only those that are
   both, so nothing on the list is read by a consumer that's still running.
-- **Is a field unused in production while a consumer in testing reads it?** We say so, since each
-  environment is judged alone. Dropping it blocks that consumer's release. The other reading is to list
-  only the fields that nobody reads in either.
 - **May a removed version's name be registered again, with another contract?** We allow it, so a manager
   can undo a mistake. But a rollback to that name is then judged by the new contract, and any engineer
   can supply that. The alternative is to retire the name for good.
@@ -29,12 +26,13 @@
 
 ## Rules that must always hold
 1. No recorded deployment breaks a running consumer, even when managers record at the same time.
-2. A change is blocked only by a consumer in that environment. The refusal names every reader that
-   would break, and the field.
+2. A consumer in one environment never blocks or reorders a change in the other. A refusal names every
+   reader that would break, and the field.
 3. Every step of an offered order leaves all running consumers satisfied, and the steps are exactly the
    changes that were proposed.
 4. If there's a safe order, one is offered.
-5. A field is listed as unused exactly when no consumer running in that environment declares it.
+5. A field that's sent is listed as unused exactly when it's declared by no consumer that runs in either
+   environment, and by none that the plan proposes.
 6. What a registered version sends and reads never changes, and it can't be removed while it runs.
 7. Only release managers change what's recorded as running, and what was acknowledged isn't lost.
 

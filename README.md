@@ -51,8 +51,8 @@ write a name's `+` as `%2B`.
 | `DELETE /services/:service/versions/:version` | Removes it, or 409 if it's running. Managers only |
 | `GET /versions?service=&limit=&from=` | Lists versions. All three are optional, and `from` takes a page's `next` |
 | `GET /environments/:env` | Shows what runs |
-| `GET /environments/:env/readers?producer=&message=&field=` | Names a field's running readers, or 404 if it isn't sent there |
-| `GET /environments/:env/unused` | Lists the fields that are sent and that no running consumer declares |
+| `GET /environments/:env/readers?producer=&message=&field=` | Names a field's readers that run there, or 404 if it isn't sent there |
+| `GET /environments/:env/unused` | Lists the fields that are sent there, and that no consumer running in either environment declares |
 | `POST /environments/:env/plan` | Judges `changes`, and records nothing |
 | `POST /environments/:env/deployments` | Records `changes` all at once, or 409 with the `breaks`. Managers only |
 
@@ -91,8 +91,8 @@ A consumer is satisfied when, for each field that it reads:
   its name can be registered again with another contract.
 - Only a caller with the manager's role changes what runs.
 
-**Proved of each answer,** from the stored rows of the environment that was asked about and the
-versions that were proposed:
+**Proved of each answer,** from the stored rows and the versions that were proposed. All but the unused
+fields are about just the environment that was asked about:
 
 - A field is accepted exactly by the rules above, and then its producer declares no value that the
   consumer's declaration rules out. That says nothing of what's inside an `object`.
@@ -105,9 +105,10 @@ versions that were proposed:
 - `no_safe_order` is the verdict only if no order of those changes is safe.
 - Each of the `conflicts` is a real break when `step` is taken before the other, and is listed once.
   None is missing between the steps that were found to be on a cycle. Finding the cycles is only tested.
-- The unused fields are exactly those that are sent and that no running consumer declares, and a
-  field's readers are exactly those that declare it. Neither list has a repeat. In a plan, the unused
-  fields are those sent after the changes that nobody declares before or after.
+- A field's readers are exactly the running consumers that declare it, each listed once.
+- The unused fields are exactly those that are sent there and that no consumer running in either
+  environment declares, each listed once. In a plan, they're those that would be sent after the changes,
+  and that no running or proposed consumer declares.
 
 **Where the proofs stop.** They run from a request's parsed values to the records in its reply
 (src/answers.stet, src/proposals.stet and src/reports.stet), and take the store's word for its tables.

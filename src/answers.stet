@@ -52,8 +52,15 @@ pub fn unused(state: State, environment: Environment) -> List<FieldId> {
 
   claim result.all_distinct(id => id)
 
-  releases = state.running_in(environment)
-  usage.unused(releases, releases)
+  usage.unused(state.running_in(environment), running_everywhere(state))
+}
+
+fn running_everywhere(state: State) -> List<Fleet> {
+  claim every id: FieldId {
+    (any each in result { usage.is_read(each, id) }) == is_read(state, id)
+  }
+
+  Environment.all.map(environment => state.running_in(environment))
 }
 
 pub fn plan_for(state: State, environment: Environment, proposal: Proposal) -> PlanReport {
@@ -86,7 +93,7 @@ pub fn plan_for(state: State, environment: Environment, proposal: Proposal) -> P
   changes = look_up(state, proposal)
   after = changed(releases, changes)
   found = plan.make(releases, changes)
-  report = report_plan(found, changes, usage.unused(releases, after))
+  report = report_plan(found, changes, usage.unused(after, running_everywhere(state) + [after]))
   prove every service, change in changes {
     if change is some(release) {
       identical(change, state.registered(service, release.version))

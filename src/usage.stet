@@ -2,19 +2,17 @@
 import ./contract { FieldId, Name, Need, Sends }
 import ./fleet { Fleet }
 
-// The fields that are sent in `after`, and that no consumer declares in either `before` or `after`.
-// To ask about what runs now, pass the same fleet twice.
-pub fn unused(before: Fleet, after: Fleet) -> List<FieldId> {
+// The fields that `producers` send, and that no consumer in any of `fleets` declares.
+pub fn unused(producers: Fleet, fleets: [Fleet]) -> List<FieldId> {
   claim every id: FieldId {
-    result.has(id) == (is_sent(after, id) and not is_read(before, id) and not is_read(after, id))
+    result.has(id) == (is_sent(producers, id) and not any each in fleets { is_read(each, id) })
   }
 
   claim result.all_distinct(id => id)
 
-  read_before = fields_read(before)
-  read_after = fields_read(after)
-  var ids = fields_sent(after)
-  ids.retain(id => not read_before.has(id) and not read_after.has(id))
+  declared = fleets.map(fields_read)
+  var ids = fields_sent(producers)
+  ids.retain(id => not declared.any(each => each.has(id)))
   ids
 }
 
