@@ -5,6 +5,7 @@ import http.client, json, os, subprocess, sys, time
 SERVICES = int(sys.argv[1]) if len(sys.argv) > 1 else 60
 FIELDS = 1000  # the most that a version may send, and may read
 TOKEN = "max-token-0123456789"
+TESTING = "/environments/testing"
 PRODUCTION = "/environments/production"
 NAMES = [f"service-{n:04}".ljust(30, "x") for n in range(SERVICES)]
 
@@ -54,7 +55,7 @@ def order_a_long_chain():
         previous = [chain[at - 1]] if at else []
         call("PUT", f"/services/{name}/versions/1", contract("old", "old", previous, count=1), 201)
 
-    plan = call("POST", "/environments/testing/plan", proposal("1", chain))
+    plan = call("POST", f"{TESTING}/plan", proposal("1", chain))
     assert [step["service"] for step in plan["order"]] == chain
 
 
@@ -86,6 +87,20 @@ def ask_for_the_largest_replies():
     assert len(conflicts) == 2 * (SERVICES - 1) * FIELDS
 
 
+def list_unused_fields_with_both_environments_full():
+    # In testing, each service reads all that the next one sends. That leaves the first one's fields,
+    # and production reads some of those.
+    for at, name in enumerate(NAMES):
+        call("PUT", f"/services/{name}/versions/chained", contract("old", "old", NAMES[at + 1:at + 2]), 201)
+
+    call("POST", f"{TESTING}/deployments", proposal("chained"))
+    first = {"producer": NAMES[0], "message": "Event"}
+    unread = [first | {"field": field("old", n)} for n in range(FIELDS) if n % SERVICES != 0]
+    for environment in [TESTING, PRODUCTION]:
+        assert call("GET", f"{environment}/unused")["unused"] == unread
+        assert call("POST", f"{environment}/plan", proposal("chained"))["unused"] == unread
+
+
 server = start()
 try:
     order_a_long_chain()
@@ -94,6 +109,7 @@ try:
     server.wait()
     server = start()
     ask_for_the_largest_replies()
+    list_unused_fields_with_both_environments_full()
     server.terminate()
     assert server.wait(30) == 0
 finally:
