@@ -4,9 +4,14 @@ import server/scenarios { Reply, TestClient, as_user }
 import ./main
 import ./samples
 
-pub fn with_server(scene: fn()) {
+pub fn with_server(scene: fn()) { with_saved_data([], scene) }
+
+// The server starts with these files in its data folder.
+pub fn with_saved_data(saved: [(Str, [u8])], scene: fn()) {
   tokens = ["ENGINEER_TOKENS=eve:eve-token-0123456789", "MANAGER_TOKENS=max:max-token-0123456789"]
-  scenarios.run(main.main, settings: tokens, scene)
+  paths = saved.map(((name, _)) => "data/{name}")
+  files = List.filled_by(saved.size, at => (paths[at][..], saved[at].1))
+  scenarios.run(main.main, settings: tokens, files: files, scene)
 }
 
 fn signed_in(name: Str) -> TestClient {

@@ -1,0 +1,64 @@
+// Contracts with a read that no producer could satisfy.
+import server/scenarios { Reply }
+import ./scenes { ask_plan, deploy, engineer, manager, register, with_server }
+
+with scenarios
+
+const mail_1 = "/services/mail/versions/1"
+const contradiction = `"handles":["paid"],"needs":["refunded"]`
+const corrected = `"handles":["paid","refunded"],"needs":["refunded"]`
+
+// A contract that reads `id`, and then `status` with these JSON members.
+fn reading_status(members: Str) -> Text {
+  read = `{"producer":"orders","message":"OrderPlaced","type":"string","field":`
+  `{"reads":[` + read + `"id"},` + read + `"status",` + members + "}]}"
+}
+
+fn expect_refused(reply: Reply, field: Str) {
+  expect reply.status() == 400
+  expect reply.text_at("error") == "bad_request" and reply.text_at("field") == field
+}
+
+test "a read that no producer could satisfy is refused, and leaves the version's name free" {
+  with_server(() => {
+    for members in [contradiction, `"handles":[]`, `"handles":[],"optional":true`] {
+      expect_refused(register("mail", "1", reading_status(members)), "reads[1]")
+      expect engineer().get(mail_1).status() == 404
+    }
+
+    expect register("mail", "1", reading_status(corrected)).status() == 201
+    expect register("mail", "2", reading_status(`"needs":["refunded"]`)).status() == 201
+    expect register("mail", "3", reading_status(`"handles":["paid"],"needs":[]`)).status() == 201
+  })
+}
+
+// A store from a build that accepted `reading_status(contradiction)` as mail 1, without its
+// padding.
+const old_data = embed "../test/old-data/"
+
+test "such a contract in saved data is shown, listed, judged and removed, but not taken again" {
+  scenes.with_saved_data(old_data, () => {
+    read = `{"producer":"orders","message":"OrderPlaced","field":`
+    expect engineer().get(mail_1).body
+      == `{"sends":{},"reads":[`
+        + read
+        + `"id","type":"string","optional":false},`
+        + read
+        + `"status","type":"string","optional":false,`
+        + contradiction
+        + "}]}"
+    expect engineer().get("/versions").json_at("versions") == `[{"service":"mail","version":"1"}]`
+
+    fields = `{"id":{"type":"string"},"status":{"type":"string","choices":["paid"]}}`
+    expect register("orders", "1", `{"sends":{"OrderPlaced":` + fields + "}}").status() == 201
+    plan = ask_plan(`"orders":"1","mail":"1"`)
+    expect plan.text_at("verdict") == "breaks_consumers" and plan.int_at("breaks.size") == 1
+    expect plan.text_at("breaks.0.problem") == "missing_choice"
+    expect deploy(`"orders":"1","mail":"1"`).status() == 409
+
+    expect_refused(register("mail", "1", reading_status(contradiction)), "reads[1]")
+    expect register("mail", "1", reading_status(corrected)).text_at("error") == "version_taken"
+    expect manager().delete(mail_1).status() == 204
+    expect register("mail", "1", reading_status(corrected)).status() == 201
+  })
+}

@@ -1,0 +1,2 @@
+
+138834613 1723 6 2 1519
