@@ -50,6 +50,11 @@ pub spec fn suits(shape: Shape, need: Need) -> Bool {
     and has_all_needed(shape, need)
 }
 
+// Whether there's some way to send the field that would suit the consumer.
+pub spec fn is_satisfiable(need: Need) -> Bool {
+  any shape: Shape { suits(shape, need) }
+}
+
 spec fn type_suits(shape: Shape, need: Need) -> Bool {
   shape.type == need.type or (shape.type is :integer and need.type is :number)
 }

@@ -3,6 +3,7 @@ import json { Json }
 import server/saved_state { Tx }
 import server/store
 import ./access
+import ./compatibility { is_satisfiable }
 import ./contract { Contract, Name }
 import ./fleet { Fleet, Release, is_met }
 
@@ -61,6 +62,15 @@ spec fn State.is_valid(self) -> Bool { @is_safe(:testing) and @is_safe(:producti
 
 pub proof fn new_state_is_valid() { claim State {}.is_valid() }
 
+// Saved data may hold contracts that could never be satisfied, so this is about new ones alone.
+spec fn State.adds_only_satisfiable_reads(self, before: State) -> Bool {
+  every key: (Name, Name) {
+    if before.contracts.row(key) is none and @contracts.row(key) is some(added) {
+      every need in added.reads { is_satisfiable(need) }
+    }
+  }
+}
+
 pub fn State.is_running(self, service: Name, version: Name) -> Bool {
   Environment.all.any(environment => @running.get((environment.name, service)) == version)
 }
@@ -118,8 +128,10 @@ pub State is saved_state.Stored {
       proved require kept_safe
     }
 
-    // The rules above look only at what changed. This says that they add up to a whole that's safe.
     if not tx.skips_proof {
+      proved require after.adds_only_satisfiable_reads(before)
+
+      // The rules above look only at what changed. This says that they add up to a safe whole.
       proved require if before.is_valid() { after.is_valid() }
     }
   }
