@@ -21,8 +21,6 @@
 - **Does a producer that lists no `choices` meet a consumer's `needs`?** We say so, as it may send any
   text. So dropping a needed choice is refused, but dropping the whole list isn't. The alternative is to
   refuse both, as we do for `handles`.
-- **Should a contract that no producer could satisfy be refused,** as when it `needs` a value that isn't
-  in its `handles`? It's registered, and then every deployment of it is refused.
 
 ## Rules that must always hold
 1. No recorded deployment breaks a running consumer, even when managers record at the same time.
@@ -35,6 +33,7 @@
    environment, and by none that the plan proposes.
 6. What a registered version sends and reads never changes, and it can't be removed while it runs.
 7. Only release managers change what's recorded as running, and what was acknowledged isn't lost.
+8. For each read in a newly registered contract, there's some way to send the field that would satisfy it.
 
 ## Other rules
 - A message belongs to its producer. Two services' messages of the same name have nothing in common.
@@ -46,5 +45,7 @@
 - A recorded deployment is judged only by where it ends, so changes with no safe order can be recorded together.
 - Any engineer may register any service, and read everything. Token holders are trusted, and have no quota.
 - Two contracts are the same if they differ only in order, or in whether a default is written out.
+- Saved data may hold a contract with a read that no field could satisfy. That version can be shown, listed
+  and removed, and plans judge it like any other. Sending it again gets 400.
 - Names are case-sensitive. A service's, version's or message's is 1 to 100 letters, digits or `._-+`,
   and starts with a letter or digit. A field's name or a choice is at most 200 bytes.

@@ -81,6 +81,9 @@ A consumer is satisfied when, for each field that it reads:
 | If the consumer lists the strings that it `handles`, the producer lists `choices`, all among them | `any_text`, `unhandled_choice` |
 | If the consumer lists strings that it `needs`, the producer's `choices`, if any, have them all | `missing_choice` |
 
+No producer could satisfy a read whose `handles` is empty, or lacks a value that it `needs`. A contract
+with such a read gets 400 `bad_request`, whose `field` names the first one, as in `reads[1]`.
+
 ## What's proved, and what isn't
 
 **Proved for every route,** including any that's added later, and also checked on every save:
@@ -90,6 +93,9 @@ A consumer is satisfied when, for each field that it reads:
 - A contract is never edited, and a running version is never removed. But once a version is removed,
   its name can be registered again with another contract.
 - Only a caller with the manager's role changes what runs.
+
+**Proved for every route,** with no check as it saves: for each read in a contract that's added, there's
+some way to send the field that would satisfy it. That's about each read alone, and not all of them at once.
 
 **Proved of each answer,** from the stored rows and the versions that were proposed. All but the unused
 fields are about just the environment that was asked about:
@@ -122,8 +128,10 @@ of time or memory.
   messages. It checks plans, deployments, what runs, readers and unused fields, in both environments.
 - Finding the cycles, by that model and on every way that four steps can wait for each other.
 - Registering a version again, on random contracts that are reordered or differ in one thing.
-- By examples: which contracts are refused, listing and removing versions, that only a manager removes
-  one, the wording of a `detail`, and which token has which role.
+- That a read gets 400 if no field could satisfy it, and otherwise 201, for every `handles` and `needs`
+  of up to three values. And that a saved store which holds such a read still opens.
+- By examples: which other contracts are refused, listing and removing versions, that only a manager
+  removes one, the wording of a `detail`, and which token has which role.
 - By simulation: requests that race, and that an acknowledged deployment outlasts crashes and disk faults.
 - Size. The largest run, slow/largest.sh, has 500 services that each send and read 1,000 fields. It took
   about 2 GB of memory, and 2.4 s for its slowest reply. A plan's time grows with the square of its

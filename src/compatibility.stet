@@ -31,6 +31,15 @@ pub fn mismatch(shape: Shape, need: Need) -> Problem? {
   none
 }
 
+pub fn can_be_met(need: Need) -> Bool {
+  claim result == is_satisfiable(need)
+
+  if need.handles?.size == 0 { return false }  // A producer's choices can't be empty.
+
+  // If any field suits it, so does a required one whose choices are just those that it handles.
+  mismatch(Shape { type: need.type, choices: need.handles }, need) is none
+}
+
 fn first_outside(choices: Set<Choice>, allowed: Set<Choice>) -> Choice? {
   claim (result is none) == every choice in choices { allowed.has(choice) }
   claim if result is some(choice) { choices.has(choice) and not allowed.has(choice) }

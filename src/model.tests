@@ -110,6 +110,14 @@ fn problem(catalog: Catalog, running: Running, read: Read) -> Text? {
   none
 }
 
+// Whether a producer that sent the field like this would satisfy the read.
+pub fn satisfies(shape: Sent, read: Read) -> Bool {
+  sends = Map.of_pairs([(read.message, Map.of_pairs([(read.field, shape)]))])
+  var catalog = Catalog()
+  catalog[(read.producer, "1")] = Declared { sends }
+  problem(catalog, Map.of_pairs([(read.producer, "1")]), read) is none
+}
+
 pub fn broken(catalog: Catalog, running: Running) -> List<Broken> {
   var found = List<Broken>()
   for consumer, version in running {

@@ -35,7 +35,7 @@ fn shuffle_entries<V: Copy + Owned>(edit rng: Rng, edit map: Map<Text, V>) {
   map = Map.of(entries, entry => (entry.key, entry.value))
 }
 
-// Contracts that each differ from this one in a single thing.
+// Valid contracts that each differ from this one in a single thing.
 fn near_misses(declared: Declared) -> List<Declared> {
   var found = List<Declared>()
   for message, fields in declared.sends {
@@ -84,13 +84,20 @@ fn other_reads(read: Read) -> List<Read> {
     Read { ..read, optional: not read.optional },
   ]
   if read.type == "string" {
-    found.push(Read { ..read, handles: one_more(read.handles) })
-    found.push(Read { ..read, needs: one_more(read.needs) })
+    found.push(Read { ..read, handles: one_more(read.handles else read.needs) })
+    found.push(Read { ..read, needs: other_needs(read) })
   } else {
     found.push(Read { ..read, type: "string" })
   }
 
   found
+}
+
+// A read can't need a value that it doesn't handle.
+fn other_needs(read: Read) -> List<Text> {
+  handled = read.handles else return one_more(read.needs)
+  needed = read.needs else return handled
+  needed[1..]
 }
 
 fn one_more(choices: List<Text>?) -> List<Text> { (choices else []) + ["other"] }

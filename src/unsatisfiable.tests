@@ -1,5 +1,7 @@
 // Contracts with a read that no producer could satisfy.
+import json
 import server/scenarios { Reply }
+import ./model { Declared, Read, Sent }
 import ./scenes { ask_plan, deploy, engineer, manager, register, with_server }
 
 with scenarios
@@ -29,6 +31,40 @@ test "a read that no producer could satisfy is refused, and leaves the version's
     expect register("mail", "1", reading_status(corrected)).status() == 201
     expect register("mail", "2", reading_status(`"needs":["refunded"]`)).status() == 201
     expect register("mail", "3", reading_status(`"handles":["paid"],"needs":[]`)).status() == 201
+  })
+}
+
+const choice_lists: List<List<Text>?> = [
+  none,
+  [],
+  ["a"],
+  ["b"],
+  ["c"],
+  ["a", "b"],
+  ["c", "a"],
+  ["b", "c"],
+  ["c", "b", "a"],
+]
+
+test "a read is accepted exactly when the model finds a way to send its field" {
+  with_server(() => {
+    plain = Read { producer: "orders", message: "OrderPlaced", field: "status", type: "string" }
+
+    // A producer can't register empty choices.
+    shapes = choice_lists
+      .filter(choices => choices?.size != 0)
+      .map(choices => Sent { type: "string", choices })
+    for row, handles in choice_lists {
+      for column, needs in choice_lists {
+        read = Read { ..plain, handles, needs }
+        reply = register("mail", "{row}.{column}", json.encode(Declared { reads: [read] }))
+        if shapes.any(shape => model.satisfies(shape, read)) {
+          expect reply.status() == 201
+        } else {
+          expect_refused(reply, "reads[0]")
+        }
+      }
+    }
   })
 }
 

@@ -3,6 +3,7 @@ import error
 import json { Json }
 import server/http { Request, Response, SignedIn, Staff }
 import server/verbs { Verbs }
+import ./compatibility { can_be_met }
 import ./contract { Contract, Name }
 import ./state { database }
 
@@ -22,6 +23,14 @@ fn register(
   version: Name,
   contract: Contract,
 ) -> Response {
+  // This isn't a `where` on Need, because saved contracts that break it still have to open.
+  if contract.reads.find_where(need => not can_be_met(need)) is some(at) {
+    fail error.with_field(
+      error.bad_request("handles can't be empty, and has to have every value in needs"),
+      "reads[{at}]",
+    )
+  }
+
   database.write(request, caller, (state, _) => {
     if state.contracts.get((service, version)) is some(registered) {
       if not registered.value.declares_the_same(contract) {
