@@ -1,26 +1,10 @@
 # Notes
 
 ## Open questions about the spec
-- **Can a deployment be blocked by the consumer that it starts?** The spec says that only a consumer
-  running in the environment blocks a change. We judge the consumers that would run after it, so a
-  new consumer is refused until what it reads is sent. Otherwise it would be running and unsatisfied.
-- **Can a manager record a release that breaks a consumer,** as after an emergency? No: there's no
-  override, since no order could be offered from a broken start. They can record the consumer as stopped.
-- **Can two versions of a service run in one environment,** as with a canary? We assume not. Nor do we
-  count messages that an earlier version left in a queue.
-- **What is a choice that a consumer relies on?** It may handle only some values, or need some to keep
-  coming. A consumer can declare either or both.
-- **Does a plan list the fields that are unused before it, or after it?** We list only those that are
-  both, so nothing on the list is read by a consumer that's still running.
-- **May a removed version's name be registered again, with another contract?** We allow it, so a manager
-  can undo a mistake. But a rollback to that name is then judged by the new contract, and any engineer
-  can supply that. The alternative is to retire the name for good.
-- **Does reading an `object` count as reading what's inside it?** No: paths have to match exactly. So a
-  change inside an `object` goes unseen, and a producer that goes from `buyer` to `buyer.email` has to be
-  deployed together with its readers, even if its messages are the same.
-- **Does a producer that lists no `choices` meet a consumer's `needs`?** We say so, as it may send any
-  text. So dropping a needed choice is refused, but dropping the whole list isn't. The alternative is to
-  refuse both, as we do for `handles`.
+- **Should a contract be refused if each of its reads could be satisfied, but it still could never run?**
+  It may read both `buyer` and `buyer.email` in one message, which no producer may list together, or a
+  field of its own service that it doesn't send. We judge each read alone, so it's registered, and then
+  every deployment of it is refused.
 
 ## Rules that must always hold
 1. No recorded deployment breaks a running consumer, even when managers record at the same time.
@@ -36,6 +20,16 @@
 8. For each read in a newly registered contract, there's some way to send the field that would satisfy it.
 
 ## Other rules
+- A new consumer is refused until what it reads is sent.
+- There's no override for a release that breaks a consumer. A manager can record the consumer as stopped.
+- One version of a service runs in an environment, and queued messages aren't counted.
+- A consumer may declare `handles`, `needs` or both.
+- A plan's unused fields are unused both before and after it.
+- A version that's registered, but neither runs nor is proposed, counts for nothing.
+- A removed version's name may be registered again with another contract, since that's how a manager
+  undoes a mistake.
+- Paths match exactly, so reading an `object` isn't reading its parts.
+- A producer that lists no `choices` may send any text, so it meets a consumer's `needs`.
 - A message belongs to its producer. Two services' messages of the same name have nothing in common.
 - A field that's read as `optional` still counts as read, and its producer can't drop it.
 - A field has one break for each reader, with the first problem in README.md's table that applies.
