@@ -133,6 +133,6 @@ of time or memory.
 - By examples: which other contracts are refused, listing and removing versions, that only a manager
   removes one, the wording of a `detail`, and which token has which role.
 - By simulation: requests that race, and that an acknowledged deployment outlasts crashes and disk faults.
-- Size. The largest run, slow/largest.sh, has 500 services that each send and read 1,000 fields. It took
-  about 2 GB of memory, and 2.4 s for its slowest reply. A plan's time grows with the square of its
-  steps: about 0.1 s for 2,000, and 6 s for 19,000.
+- Size. The largest run, slow/largest.sh, has 500 services in each environment that each send and read
+  1,000 fields. It took under 3 GB of memory, and 2.1 s for its slowest reply. A plan's time grows with
+  the square of its steps: about 0.1 s for 2,000, and 6 s for 19,000.
