@@ -1,28 +1,29 @@
 # Notes
 
 ## Open questions about the spec
-- **Should a contract be refused if each of its reads could be satisfied, but it still could never run?**
-  It may read both `buyer` and `buyer.email` in one message, which no producer may list together, or a
-  field of its own service that it doesn't send. We judge each read alone, so it's registered, and then
-  every deployment of it is refused.
+None.
 
 ## Rules that must always hold
-1. No recorded deployment breaks a running consumer, even when managers record at the same time.
+1. After every recorded deployment, each running version of every consumer is satisfied by each running
+   version of its producers, even when managers record at the same time.
 2. A consumer in one environment never blocks or reorders a change in the other. A refusal names every
-   reader that would break, and the field.
-3. Every step of an offered order leaves all running consumers satisfied, and the steps are exactly the
-   changes that were proposed.
+   version of a reader that would break, and the field.
+3. Every step of an offered order leaves all running consumers satisfied, as in rule 1, and the steps are
+   exactly the changes that were proposed, one for each service.
 4. If there's a safe order, one is offered.
-5. A field that's sent is listed as unused exactly when it's declared by no consumer that runs in either
-   environment, and by none that the plan proposes.
-6. What a registered version sends and reads never changes, and it can't be removed while it runs.
+5. A field that any version sends is listed as unused exactly when it's declared by no version that runs in
+   either environment, and by none that the plan proposes.
+6. What a registered version sends and reads never changes, and it can't be removed while it's among those
+   that run in either environment.
 7. Only release managers change what's recorded as running, and what was acknowledged isn't lost.
 8. For each read in a newly registered contract, there's some way to send the field that would satisfy it.
 
 ## Other rules
 - A new consumer is refused until what it reads is sent.
 - There's no override for a release that breaks a consumer. A manager can record the consumer as stopped.
-- One version of a service runs in an environment, and queued messages aren't counted.
+- Up to four versions of a service run in an environment, and queued messages aren't counted.
+- A step replaces all of a service's versions at once. Old and new are judged side by side only if they're
+  listed together, so a service may rename a field that only it reads, but not in a canary.
 - A consumer may declare `handles`, `needs` or both.
 - A plan's unused fields are unused both before and after it.
 - A version that's registered, but neither runs nor is proposed, counts for nothing.
@@ -32,13 +33,17 @@
 - A producer that lists no `choices` may send any text, so it meets a consumer's `needs`.
 - A message belongs to its producer. Two services' messages of the same name have nothing in common.
 - A field that's read as `optional` still counts as read, and its producer can't drop it.
-- A field has one break for each reader, with the first problem in README.md's table that applies.
+- A field has one break for each version of a reader. It's about the first version of the producer that
+  fails the read, with the first problem in README.md's table that applies to that version.
 - Of the steps that are ready, the one that was proposed first goes first. A change to what already runs
   is still a step.
 - A plan reserves nothing. Each deployment is judged again as it's recorded.
 - A recorded deployment is judged only by where it ends, so changes with no safe order can be recorded together.
 - Any engineer may register any service, and read everything. Token holders are trusted, and have no quota.
 - Two contracts are the same if they differ only in order, or in whether a default is written out.
+- Each read is judged alone at registration. So a contract that could never run is still registered, as
+  when it reads both `buyer` and `buyer.email`, or a field of its own that it doesn't send. A plan names
+  the field.
 - Saved data may hold a contract with a read that no field could satisfy. That version can be shown, listed
   and removed, and plans judge it like any other. Sending it again gets 400.
 - Names are case-sensitive. A service's, version's or message's is 1 to 100 letters, digits or `._-+`,
