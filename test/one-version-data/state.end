@@ -1,0 +1,2 @@
+
+1743034507 2440 13 2 1520
