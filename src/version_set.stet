@@ -1,0 +1,58 @@
+// The versions of one service that run side by side.
+import format
+import json { Json }
+import ./contract { Name }
+
+pub const max_versions = 4
+
+// The names are sorted by their bytes, so "10" comes before "2".
+pub data VersionSet { names: List<Name> }
+  where 1 <= names.size <= max_versions and every later in 0..names.size {
+    every earlier in 0..later { names[earlier] < names[later] }
+  }
+
+pub fn VersionSet.only(take name: Name) -> VersionSet { VersionSet { names: [name] } }
+
+type Several = List<Name>
+  where 1 <= it.size <= max_versions and Set.of(it).size == it.size,
+    "must list 1 to 4 different versions"
+
+// In JSON, one version is a string and several are a list. A request may also have a list of one.
+type Written = one(Name) | several(Several)
+Written is Json { tag = :untagged }
+
+fn Written.to_set(take self) -> VersionSet {
+  claim every name: Name { result.names.has(name) == (old self).has(name) }
+
+  match take self {
+    :one(name) => VersionSet.only(name)
+    // allow(slow-guard): there are at most four.
+    :several(names) => VersionSet { names: names.sorted() }
+  }
+}
+
+fn VersionSet.written(self) -> Written {
+  claim match result {
+    :one(name) => @names == [name]
+    :several(names) => @names == names and names.size > 1
+  }
+
+  if @names is [name] { :one(name) } else { :several(@names) }
+}
+
+pub VersionSet is Json {
+  fn put_to(self, edit out: json.Out, depth: format.Levels) {
+    Json.put_to(@written(), edit out, depth)
+  }
+
+  fn get_from<I: format.Reader of json.In>(edit input: I, depth: format.Levels) -> VersionSet? {
+    (try Written.get_from(edit input, depth)).to_set()
+  }
+}
+
+spec fn Written.has(self, name: Name) -> Bool {
+  match self {
+    :one(only) => name == only
+    :several(names) => names.has(name)
+  }
+}
