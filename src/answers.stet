@@ -1,48 +1,41 @@
 // What the routes that ask about an environment reply. The claims here tie each reply to the stored
 // rows.
 import ./contract { FieldId, Name }
-import ./fleet { Changes, Fleet, Release, changed, is_met }
+import ./fleet { Changes, Fleet, are_versions_of, changed, versions_of }
 import ./plan { Plan, is_safe_midway, is_safe_order, midway }
 import ./proposals { Proposal, look_up }
 import ./reports { PlanReport, Step, report_plan }
 import ./state { Environment, State }
-import ./usage { declares, lists }
+import ./usage { Reader, declares, lists }
+import ./version_set { VersionSet }
 
-pub fn versions(releases: Fleet) -> Map<Name, Name> {
-  claim every service: Name { result.get(service) == releases.get(service)?.version }
+pub fn versions(fleet: Fleet) -> Map<Name, VersionSet> {
+  claim every service: Name { are_versions_of(result.get(service), fleet.get(service)) }
 
-  var found = Map<Name, Name>()
-  for service, release in releases { found[service] = release.version }
+  var found = Map<Name, VersionSet>()
+  for service, releases in fleet { found[service] = versions_of(releases) }
   found
 }
 
-pub fn running(state: State, environment: Environment) -> Map<Name, Name> {
+pub fn running(state: State, environment: Environment) -> Map<Name, VersionSet> {
   claim every service: Name {
-    result.get(service) == state.version_in(environment, service)
+    result.get(service) == state.versions_in(environment, service)
   }
 
   versions(state.running_in(environment))
 }
 
-pub data Reader { consumer: Name, version: Name }
-
 pub fn readers(state: State, environment: Environment, id: FieldId) -> List<Reader>? {
   claim (result is not none) == is_sent(state, environment, id)
   claim if result is some(found) {
-    every service: Name {
-      (any reader in found { reader.consumer == service }) == reads(state, environment, service, id)
+    every reader: Reader {
+      found.has(reader) == reads(state, environment, reader.consumer, reader.version, id)
     }
   }
 
-  claim if result is some(found) {
-    found.all_distinct(reader => reader.consumer) and every reader in found {
-      state.version_in(environment, reader.consumer) == reader.version
-    }
-  }
+  claim if result is some(found) { found.all_distinct(reader => reader) }
 
-  releases = state.running_in(environment)
-  consumers = try usage.readers(releases, id)
-  consumers.map(consumer => Reader { consumer, version: releases[consumer].version })
+  usage.readers(state.running_in(environment), id)
 }
 
 pub fn unused(state: State, environment: Environment) -> List<FieldId> {
@@ -94,53 +87,59 @@ pub fn plan_for(state: State, environment: Environment, proposal: Proposal) -> P
   after = changed(releases, changes)
   found = plan.make(releases, changes)
   report = report_plan(found, changes, usage.unused(after, running_everywhere(state) + [after]))
-  prove every service, change in changes {
-    if change is some(release) {
-      identical(change, state.registered(service, release.version))
-    }
-  }
-
   proof reported_order_is_safe(state, environment, releases, after, changes, found, report)
   report
 }
 
 spec fn is_safe_after(state: State, environment: Environment, steps: [Step]) -> Bool {
   every service: Name {
-    if release_after(state, environment, steps, service) is some(release) {
-      every need in release.contract.reads {
-        is_met(need, release_after(state, environment, steps, need.producer))
+    if versions_after(state, environment, steps, service) is some(listed) {
+      every version in listed.names {
+        state.contracts.row((service, version)) is some(consumer) and every need in consumer.reads {
+          state.meets(need, versions_after(state, environment, steps, need.producer))
+        }
       }
     }
   }
 }
 
-spec fn release_after(
+spec fn versions_after(
   state: State,
   environment: Environment,
   steps: [Step],
   service: Name,
-) -> Release? {
+) -> VersionSet? {
   at = steps.find_where(step => step.service == service)
-    else return state.release_in(environment, service)
-  deployed_by(state, steps[at])
-}
-
-spec fn deployed_by(state: State, step: Step) -> Release? {
-  state.registered(step.service, try step.version)
+    else return state.versions_in(environment, service)
+  steps[at].version
 }
 
 spec fn is_sent(state: State, environment: Environment, id: FieldId) -> Bool {
-  state.release_in(environment, id.producer) is some(release) and lists(release.contract.sends, id)
+  state.versions_in(environment, id.producer) is some(listed) and any version in listed.names {
+    state.contracts.row((id.producer, version)) is some(producer) and lists(producer.sends, id)
+  }
 }
 
-spec fn reads(state: State, environment: Environment, service: Name, id: FieldId) -> Bool {
-  state.release_in(environment, service) is some(release) and declares(release.contract.reads, id)
+// Whether this version of the service runs there, and declares the field.
+spec fn reads(
+  state: State,
+  environment: Environment,
+  service: Name,
+  version: Name,
+  id: FieldId,
+) -> Bool {
+  state.versions_in(environment, service) is some(listed)
+    and listed.names.has(version)
+    and state.contracts.row((service, version)) is some(consumer)
+    and declares(consumer.reads, id)
 }
 
-// Whether a consumer that runs in any environment declares the field.
+// Whether a version that runs in any environment declares the field.
 spec fn is_read(state: State, id: FieldId) -> Bool {
   any environment: Environment {
-    any service: Name { reads(state, environment, service, id) }
+    any service: Name {
+      any version: Name { reads(state, environment, service, version, id) }
+    }
   }
 }
 
@@ -156,10 +155,7 @@ proof fn reported_order_is_safe(
   require state.runs(environment, before), report.tells(found, changes)
   require if found is :ordered(order) { is_safe_order(before, after, order) }
   require every service, change in changes {
-    identical(after.get(service), change)
-      and if change is some(release) {
-        identical(change, state.registered(service, release.version))
-      }
+    identical(after.get(service), change) and state.has_contracts_of(service, change)
   }
 
   claim if report.verdict is :safe {
@@ -189,14 +185,15 @@ proof fn steps_are_safe(
     is_safe_midway(before, after, done),
     steps.size == done.size
   require every at, step in steps {
-    step.service == done[at] and identical(after.get(step.service), deployed_by(state, step))
+    step.service == done[at] and state.resolves(step.service, step.version, after.get(step.service))
   }
 
   claim is_safe_after(state, environment, steps)
 
   prove every service: Name {
-    identical(
-      release_after(state, environment, steps, service),
+    state.resolves(
+      service,
+      versions_after(state, environment, steps, service),
       midway(before, after, done, service),
     )
   }

@@ -3,11 +3,13 @@ import error
 import json { Json }
 import server/http { Request, Response, SignedIn, Staff }
 import server/verbs { Verbs }
-import ./answers { Reader }
+import ./answers
 import ./contract { FieldId, FieldName, Name }
 import ./proposals { Proposal }
 import ./reports { BreakReport, report_breaks }
 import ./state { database, Environment }
+import ./usage { Reader }
+import ./version_set { VersionSet }
 
 pub fn add_routes(edit router: http.Router<Text>) {
   router.read("GET /environments/:environment", show)
@@ -22,7 +24,7 @@ pub fn add_routes(edit router: http.Router<Text>) {
   })
 }
 
-data Running is Json { running: Map<Name, Name> }
+data Running is Json { running: Map<Name, VersionSet> }
 
 fn show(_: SignedIn<Text>, request: Request, environment: Environment) -> Running {
   database.read(request, state => Running { running: answers.running(state, environment) })

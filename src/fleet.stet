@@ -1,14 +1,34 @@
 // The versions that run together in one environment, and which of them break which.
 import ./compatibility { Problem, is_first_problem, mismatch, suits }
 import ./contract { Contract, FieldId, Name, Need, Shape }
+import ./version_set { VersionSet, max_versions }
 
 pub data Release { version: Name, contract: Frozen<Contract> }
 
-// What runs, by service.
-pub type Fleet = Map<Name, Release>
+// The releases of one service that run side by side, in the order of their versions.
+pub type Releases = List<Release>
+  where 1 <= it.size <= max_versions and every later in 0..it.size {
+    every earlier in 0..later { it[earlier].version < it[later].version }
+  }
 
-// For each service that changes, the release to deploy, or none to stop it.
-pub type Changes = Map<Name, Release?>
+pub fn versions_of(releases: Releases) -> VersionSet {
+  claim are_versions_of(result, releases)
+
+  VersionSet { names: releases.map(release => release.version) }
+}
+
+pub spec fn are_versions_of(versions: VersionSet?, releases: Releases?) -> Bool {
+  listed = versions else return releases is none
+  releases is some(all)
+    and all.size == listed.names.size
+    and every at, release in all { release.version == listed.names[at] }
+}
+
+// What runs, by service.
+pub type Fleet = Map<Name, Releases>
+
+// For each service that changes, the releases that replace all that run, or none to stop it.
+pub type Changes = Map<Name, Releases?>
 
 pub fn changed(fleet: Fleet, changes: Changes) -> Fleet {
   claim every service: Name {
@@ -20,81 +40,123 @@ pub fn changed(fleet: Fleet, changes: Changes) -> Fleet {
 
   var after = copy fleet
   for service, change in changes {
-    if change is some(release) { after[service] = release } else { after.swap_remove(service) }
+    if change is some(releases) { after[service] = releases } else { after.swap_remove(service) }
   }
 
   after
 }
 
-// `producer` is the release of `need.producer` that runs, if any does.
-pub spec fn is_met(need: Need, producer: Release?) -> Bool {
-  producer is some(release)
-    and release.contract.sends.get(need.message) is some(fields)
+pub spec fn is_met_by(need: Need, producer: Frozen<Contract>) -> Bool {
+  producer.sends.get(need.message) is some(fields)
     and fields.get(need.field) is some(shape)
     and suits(shape, need)
 }
 
+// `producer` is the releases of `need.producer` that run, if any do. A message may come from any of
+// them.
+pub spec fn is_met(need: Need, producer: Releases?) -> Bool {
+  producer is some(releases) and every release in releases { is_met_by(need, release.contract) }
+}
+
 pub spec fn is_satisfied(fleet: Fleet) -> Bool {
-  every _, consumer in fleet {
-    every need in consumer.contract.reads { is_met(need, fleet.get(need.producer)) }
+  every _, releases in fleet {
+    every consumer in releases {
+      every need in consumer.contract.reads { is_met(need, fleet.get(need.producer)) }
+    }
   }
 }
 
 // Whether this is the problem to report for a need.
-spec fn explains(problem: Problem, need: Need, producer: Release?) -> Bool {
-  release = producer else return problem is :producer_not_running
-  fields = release.contract.sends.get(need.message) else return problem is :not_sent
+spec fn explains(problem: Problem, need: Need, producer: Frozen<Contract>) -> Bool {
+  fields = producer.sends.get(need.message) else return problem is :not_sent
   shape = fields.get(need.field) else return problem is :not_sent
   is_first_problem(problem, shape, need)
 }
 
-fn problem_with(need: Need, producers: Fleet) -> Problem? {
-  claim (result is none) == is_met(need, producers.get(need.producer))
-  claim if result is some(problem) { explains(problem, need, producers.get(need.producer)) }
+fn problem_with(need: Need, producer: Frozen<Contract>) -> Problem? {
+  claim (result is none) == is_met_by(need, producer)
+  claim if result is some(problem) { explains(problem, need, producer) }
 
-  release = producers.get(need.producer) else return :producer_not_running
-  fields = release.contract.sends.get(need.message) else return :not_sent
+  fields = producer.sends.get(need.message) else return :not_sent
   shape = fields.get(need.field) else return :not_sent
   mismatch(shape, need)
 }
 
+// Why a need isn't met. The producer's version is given only if it runs several.
+pub data Cause { problem: Problem, producer_version: Name? = none }
+
+// Whether the cause is about the first of the producer's releases that fails the need.
+spec fn Cause.is_first(self, need: Need, producer: Releases?) -> Bool {
+  releases = producer else return @problem is :producer_not_running and @producer_version is none
+  any at, release in releases {
+    (every earlier in 0..at { is_met_by(need, releases[earlier].contract) })
+      and not is_met_by(need, release.contract)
+      and explains(@problem, need, release.contract)
+      and @producer_version == if releases.size == 1 { none } else { some(release.version) }
+  }
+}
+
+fn first_cause(need: Need, producers: Fleet) -> Cause? {
+  claim (result is none) == is_met(need, producers.get(need.producer))
+  claim if result is some(cause) { cause.is_first(need, producers.get(need.producer)) }
+
+  releases = producers.get(need.producer) else return Cause { problem: :producer_not_running }
+  for release in releases {
+    problem = problem_with(need, release.contract) else continue
+    if releases.size == 1 { return Cause { problem } }
+    return Cause { problem, producer_version: release.version }
+  }
+
+  none
+}
+
 // A need that isn't met. It shares its consumer's contract, since one change can break many.
-pub data Break { consumer: Name, release: Release, need_index: Size, problem: Problem }
+pub data Break { consumer: Name, release: Release, need_index: Size, cause: Cause }
   where need_index < release.contract.reads.size
 
 pub fn Break.need(self) -> read Need { @release.contract.reads[@need_index] }
 
-// Whether `found` has the needs of this consumer that `producers` don't meet.
+// Whether `found` has the needs of this release of a consumer that `producers` don't meet.
 pub spec fn covers(found: [Break], consumer: Str, release: Release, producers: Fleet) -> Bool {
   every index, need in release.contract.reads {
     is_met(need, producers.get(need.producer))
-      or any each in found { each.consumer == consumer and each.need_index == index }
+      or any each in found { each.is_about(consumer, release.version, index) }
   }
 }
 
 // Whether `found` has every need of `consumers` that `producers` don't meet, and nothing else. No
-// consumer has two breaks for one field.
+// version of a consumer has two breaks for one field.
 pub spec fn are_the_breaks(found: [Break], consumers: Fleet, producers: Fleet) -> Bool {
   (every each in found { each.is_real(consumers, producers) })
-    and (every consumer, release in consumers { covers(found, consumer, release, producers) })
+    and (every consumer, releases in consumers {
+      every release in releases { covers(found, consumer, release, producers) }
+    })
     and found.all_distinct(each => each.subject())
 }
 
 pub spec fn Break.producer(self) -> Name { @release.contract.reads[@need_index].producer }
 
-pub spec fn Break.subject(self) -> (Name, FieldId) {
-  (@consumer, @release.contract.reads[@need_index].field_id())
+pub spec fn Break.subject(self) -> (Name, Name, FieldId) {
+  (@consumer, @release.version, @release.contract.reads[@need_index].field_id())
+}
+
+pub spec fn Break.is_about(self, consumer: Str, version: Str, need_index: Int) -> Bool {
+  @consumer == consumer and @release.version == version and @need_index == need_index
 }
 
 pub spec fn Break.is_real(self, consumers: Fleet, producers: Fleet) -> Bool {
-  identical(consumers.get(@consumer), some(@release)) and @is_unmet(producers)
+  consumers.get(@consumer) is some(releases) and @is_among(releases) and @is_unmet(producers)
+}
+
+spec fn Break.is_among(self, releases: [Release]) -> Bool {
+  any release in releases { identical(release, @release) }
 }
 
 // Whether the need is unmet, for the reason that's given.
 spec fn Break.is_unmet(self, producers: Fleet) -> Bool {
   need = @release.contract.reads[@need_index]
   producer = producers.get(need.producer)
-  not is_met(need, producer) and explains(@problem, need, producer)
+  not is_met(need, producer) and @cause.is_first(need, producer)
 }
 
 fn unmet_needs_of(consumer: Name, release: Release, producers: Fleet) -> List<Break> {
@@ -116,10 +178,23 @@ fn unmet_needs_of(consumer: Name, release: Release, producers: Fleet) -> List<Br
 
     invariant found.all_distinct(each => each.subject())
 
-    problem = problem_with(need, producers) else continue
-    found.push(Break { consumer, release, need_index, problem })
+    cause = first_cause(need, producers) else continue
+    found.push(Break { consumer, release, need_index, cause })
   }
 
+  found
+}
+
+fn unmet_needs_of_all(consumer: Name, releases: Releases, producers: Fleet) -> List<Break> {
+  claim every each in result {
+    each.consumer == consumer and each.is_among(releases) and each.is_unmet(producers)
+  }
+
+  claim every release in releases { covers(result, consumer, release, producers) }
+  claim result.all_distinct(each => each.subject())
+
+  var found = List<Break>()
+  for release in releases { found.append(unmet_needs_of(consumer, release, producers)) }
   found
 }
 
@@ -127,15 +202,15 @@ pub fn unmet_needs(consumers: Fleet, producers: Fleet) -> List<Break> {
   claim are_the_breaks(result, consumers, producers)
 
   var found = List<Break>()
-  for consumer, release in consumers {
+  for consumer, releases in consumers {
     invariant every each in found { each.is_real(consumers, producers) }
     invariant every each in found { not _rest.has(each.consumer) }
     invariant found.all_distinct(each => each.subject())
     invariant every name, done in consumers {
-      _rest.has(name) or covers(found, name, done, producers)
+      _rest.has(name) or every release in done { covers(found, name, release, producers) }
     }
 
-    found.append(unmet_needs_of(consumer, release, producers))
+    found.append(unmet_needs_of_all(consumer, releases, producers))
   }
 
   found

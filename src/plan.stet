@@ -3,10 +3,10 @@
 // A need involves just two services, its consumer and its producer. If all is well before and after
 // the changes, it can only go unmet while one of the two has changed and the other hasn't. So each
 // need says at most which of a pair goes first, and an order is safe exactly when it follows them
-// all.
+// all. That's as true of services that run several versions, since one step replaces them together.
 import ./contract { Name }
 import ./fleet {
-  Break, Changes, Fleet, Release, are_the_breaks, changed, is_met, is_satisfied, unmet_needs,
+  Break, Changes, Fleet, Releases, are_the_breaks, changed, is_met, is_satisfied, unmet_needs,
 }
 import ./ordering { Cycles, Waits, is_listed_before, is_next }
 
@@ -190,15 +190,17 @@ spec fn keeps_proposed_order(before: Fleet, after: Fleet, changes: Changes, orde
 // Whether every running consumer is satisfied when only the services in `done` have changed.
 pub spec fn is_safe_midway(before: Fleet, after: Fleet, done: [Name]) -> Bool {
   every consumer: Name {
-    if midway(before, after, done, consumer) is some(release) {
-      every need in release.contract.reads {
-        is_met(need, midway(before, after, done, need.producer))
+    if midway(before, after, done, consumer) is some(releases) {
+      every release in releases {
+        every need in release.contract.reads {
+          is_met(need, midway(before, after, done, need.producer))
+        }
       }
     }
   }
 }
 
-pub spec fn midway(before: Fleet, after: Fleet, done: [Name], service: Name) -> Release? {
+pub spec fn midway(before: Fleet, after: Fleet, done: [Name], service: Name) -> Releases? {
   if done.has(service) { after.get(service) } else { before.get(service) }
 }
 
@@ -229,14 +231,15 @@ spec fn names_every_field(
   producers: Fleet,
   cycles: Cycles,
 ) -> Bool {
-  every consumer, release in consumers {
-    every index, need in release.contract.reads {
-      if share_a_cycle(cycles, consumer, need.producer)
-          and not is_met(need, producers.get(need.producer)) {
-        any each in found {
-          each.is_real(early, consumers, producers)
-            and each.reason.consumer == consumer
-            and each.reason.need_index == index
+  every consumer, releases in consumers {
+    every release in releases {
+      every index, need in release.contract.reads {
+        if share_a_cycle(cycles, consumer, need.producer)
+            and not is_met(need, producers.get(need.producer)) {
+          any each in found {
+            each.is_real(early, consumers, producers)
+              and each.reason.is_about(consumer, release.version, index)
+          }
         }
       }
     }
@@ -250,8 +253,10 @@ spec fn share_a_cycle(cycles: Cycles, one: Name, other: Name) -> Bool {
 // Whether `consumer`, as it is in `consumers`, would be broken by `producer`, as it is in
 // `producers`.
 spec fn clashes(consumers: Fleet, consumer: Name, producers: Fleet, producer: Name) -> Bool {
-  consumers.get(consumer) is some(release) and any need in release.contract.reads {
-    need.producer == producer and not is_met(need, producers.get(producer))
+  consumers.get(consumer) is some(releases) and any release in releases {
+    any need in release.contract.reads {
+      need.producer == producer and not is_met(need, producers.get(producer))
+    }
   }
 }
 

@@ -1,15 +1,15 @@
 import ./samples { release }
 
-fn plan_for(take running: List<(Name, Release)>, take changes: List<(Name, Release?)>) -> Plan {
+fn plan_for(take running: List<(Name, Releases)>, take changes: List<(Name, Releases?)>) -> Plan {
   make(Map.of_pairs(running), Map.of_pairs(changes))
 }
 
 test "a producer adds a field before it's read, and drops one after it no longer is" {
   expect plan_for(
-    [("orders", release("1", sends: ["fax"])), ("legacy", release("1", reads: ["orders.fax"]))],
+    [("orders", [release("1", sends: ["fax"])]), ("legacy", [release("1", reads: ["orders.fax"])])],
     [
-      ("mailer", release("1", reads: ["orders.email"])),
-      ("orders", release("2", sends: ["email"])),
+      ("mailer", [release("1", reads: ["orders.email"])]),
+      ("orders", [release("2", sends: ["email"])]),
       ("legacy", none),
     ],
   ) == :ordered(["legacy", "orders", "mailer"])
@@ -25,13 +25,13 @@ fn explained(plan: Plan) -> List<Text> {
 test "renaming a field in one release has no safe order, and only the cycle is blamed" {
   plan = plan_for(
     [
-      ("orders", release("1", sends: ["total"])),
-      ("billing", release("1", reads: ["orders.total"])),
+      ("orders", [release("1", sends: ["total"])]),
+      ("billing", [release("1", reads: ["orders.total"])]),
     ],
     [
-      ("audit", release("1", reads: ["orders.cents"])),
-      ("orders", release("2", sends: ["cents"])),
-      ("billing", release("2", reads: ["orders.cents"])),
+      ("audit", [release("1", reads: ["orders.cents"])]),
+      ("orders", [release("2", sends: ["cents"])]),
+      ("billing", [release("2", reads: ["orders.cents"])]),
     ],
   )
 
@@ -43,11 +43,11 @@ test "each cycle is explained, but not a wait that joins two" {
   plan = plan_for(
     [],
     [
-      ("a", release("1", sends: ["x"], reads: ["a.x", "b.x"])),
-      ("b", release("1", sends: ["x"], reads: ["c.x"])),
-      ("c", release("1", sends: ["x"], reads: ["a.x", "d.x"])),
-      ("d", release("1", sends: ["x"], reads: ["e.x"])),
-      ("e", release("1", sends: ["x"], reads: ["d.x"])),
+      ("a", [release("1", sends: ["x"], reads: ["a.x", "b.x"])]),
+      ("b", [release("1", sends: ["x"], reads: ["c.x"])]),
+      ("c", [release("1", sends: ["x"], reads: ["a.x", "d.x"])]),
+      ("d", [release("1", sends: ["x"], reads: ["e.x"])]),
+      ("e", [release("1", sends: ["x"], reads: ["d.x"])]),
     ],
   )
 
@@ -58,8 +58,8 @@ test "each cycle is explained, but not a wait that joins two" {
 
 test "a service can rename a field that only it reads" {
   expect plan_for(
-    [("jobs", release("1", sends: ["a"], reads: ["jobs.a"]))],
-    [("jobs", release("2", sends: ["b"], reads: ["jobs.b"]))],
+    [("jobs", [release("1", sends: ["a"], reads: ["jobs.a"])])],
+    [("jobs", [release("2", sends: ["b"], reads: ["jobs.b"])])],
   ) == :ordered(["jobs"])
 }
 

@@ -3,6 +3,7 @@ import json { Json }
 import ./contract { Name }
 import ./fleet { Break, Changes, Fleet, are_the_breaks, changed, is_satisfied }
 import ./state { Environment, State }
+import ./version_set { VersionSet }
 
 // For each service, the version to deploy, or null to stop it.
 pub data Proposal { changes: Map<Name, Name?> }
@@ -20,10 +21,8 @@ pub fn look_up(state: State, proposal: Proposal) -> Changes {
   claim if succeeds { identical(result.keys(), proposal.changes.keys()) }
   claim if succeeds {
     every service, wanted in proposal.changes {
-      identical(
-        result.get(service),
-        some(if wanted is some(version) { state.registered(service, version) } else { none }),
-      )
+      result.get(service) is some(change)
+        and state.resolves(service, wanted.map(version => VersionSet.only(version)), change)
     }
   }
 
@@ -36,7 +35,8 @@ pub fn look_up(state: State, proposal: Proposal) -> Changes {
     }
 
     if wanted is some(version) {
-      changes[service] = state.release(service, version) else fail Unregistered { service }
+      changes[service] = state.releases(service, VersionSet.only(version))
+        else fail Unregistered { service }
     } else {
       if state.contracts.count_under(service) == 0 { fail Unregistered { service } }
       changes[service] = none

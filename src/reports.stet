@@ -2,13 +2,15 @@
 import json { Json }
 import ./compatibility { Problem }
 import ./contract { FieldId, Name }
-import ./fleet { Break, Changes }
+import ./fleet { Break, Changes, are_versions_of, versions_of }
 import ./plan { Plan }
+import ./version_set { VersionSet }
 
 pub data BreakReport is Json {
   consumer: Text,
   version: Text,
   producer: Text,
+  producer_version: Text?,
   message: Text,
   field: Text,
   problem: Text,
@@ -19,7 +21,7 @@ pub fn report_break(found: Break) -> BreakReport {
   claim result.tells(found)
 
   need = found.need()
-  (problem, detail) = match found.problem {
+  (problem, detail) = match found.cause.problem {
     :producer_not_running => ("producer_not_running", "its producer wouldn't be running")
     :not_sent => ("not_sent", "it wouldn't be sent")
     :wrong_type(sent) => ("wrong_type", "it's read as {need.type}, but would be sent as {sent}")
@@ -33,6 +35,7 @@ pub fn report_break(found: Break) -> BreakReport {
     consumer: found.consumer,
     version: found.release.version,
     producer: need.producer,
+    producer_version: found.cause.producer_version,
     message: need.message,
     field: need.field,
     problem,
@@ -45,9 +48,10 @@ spec fn BreakReport.tells(self, found: Break) -> Bool {
   @consumer == found.consumer
     and @version == found.release.version
     and @producer == need.producer
+    and @producer_version == found.cause.producer_version
     and @message == need.message
     and @field == need.field
-    and is_code_of(@problem, found.problem)
+    and is_code_of(@problem, found.cause.problem)
 }
 
 spec fn is_code_of(code: Str, problem: Problem) -> Bool {
@@ -75,7 +79,7 @@ spec fn tell_each(reports: [BreakReport], found: [Break]) -> Bool {
 pub type Verdict = safe | breaks_consumers | no_safe_order
 
 // The version is null for a step that stops the service.
-pub data Step { service: Name, version: Name? }
+pub data Step { service: Name, version: VersionSet? }
 pub Step is Json { writes_null = true }
 
 // Taking `step` before `before` causes the break.
@@ -94,7 +98,7 @@ pub fn report_plan(plan: Plan, changes: Changes, take unused: List<FieldId>) -> 
 
   match plan {
     :ordered(services) => {
-      order = services.map(service => Step { service, version: changes[service]?.version })
+      order = services.map(service => Step { service, version: changes[service].map(versions_of) })
       PlanReport { verdict: :safe, order, unused }
     }
     :blocked(found) => PlanReport {
@@ -124,7 +128,7 @@ pub spec fn PlanReport.tells(self, plan: Plan, changes: Changes) -> Bool {
       and every at, step in @order {
         step.service == services[at]
           and changes.get(step.service) is some(change)
-          and step.version == change?.version
+          and are_versions_of(step.version, change)
       }
     :blocked(found) => @verdict is :breaks_consumers
       and @order.is_empty()

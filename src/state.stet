@@ -4,8 +4,9 @@ import server/saved_state { Tx }
 import server/store
 import ./access
 import ./compatibility { is_satisfiable }
-import ./contract { Contract, Name }
-import ./fleet { Fleet, Release, is_met }
+import ./contract { Contract, Name, Need }
+import ./fleet { Fleet, Release, Releases, are_versions_of, is_met_by }
+import ./version_set { VersionSet }
 
 pub type Environment = testing | production
 pub Environment is Json
@@ -21,38 +22,68 @@ pub State is store.Tables
 
 pub const database = saved_state.Database<State>.new()
 
-pub fn State.release(self, service: Name, version: Name) -> Release? {
-  claim identical(result, @registered(service, version))
+// Returns none if any of the versions isn't registered.
+pub fn State.releases(self, service: Name, versions: VersionSet) -> Releases? {
+  claim (result is not none) == @has_all(service, versions)
+  claim if result is not none { @resolves(service, versions, result) }
 
-  Release { version, contract: try @contracts.get((service, version)) }
+  var found = List<Release>()
+  for version in versions.names {
+    found.push(Release { version, contract: try @contracts.get((service, version)) })
+  }
+
+  found
 }
 
-pub spec fn State.registered(self, service: Name, version: Name) -> Release? {
-  Release { version, contract: try @contracts.row((service, version)) }
+pub spec fn State.has_all(self, service: Name, versions: VersionSet) -> Bool {
+  every version in versions.names { @contracts.row((service, version)) is not none }
 }
 
-pub spec fn State.version_in(self, environment: Environment, service: Name) -> Name? {
-  @running.row((environment.name, service))
+// Whether `releases` are just these versions of the service, each with its registered contract.
+pub spec fn State.resolves(
+  self,
+  service: Name,
+  versions: VersionSet?,
+  releases: Releases?,
+) -> Bool {
+  are_versions_of(versions, releases) and @has_contracts_of(service, releases)
 }
 
-pub spec fn State.release_in(self, environment: Environment, service: Name) -> Release? {
-  @registered(service, try @version_in(environment, service))
-}
-
-// Whether `releases` are just those that are recorded as running in this environment.
-pub spec fn State.runs(self, environment: Environment, releases: Fleet) -> Bool {
-  every service: Name {
-    releases.has(service) == (@version_in(environment, service) is not none)
-      and identical(releases.get(service), @release_in(environment, service))
+pub spec fn State.has_contracts_of(self, service: Name, releases: Releases?) -> Bool {
+  if releases is some(all) {
+    every release in all {
+      identical(@contracts.row((service, release.version)), some(release.contract))
+    }
   }
 }
 
-// Whether each version that runs in this environment is registered, and is sent all that it reads.
+pub spec fn State.versions_in(self, environment: Environment, service: Name) -> VersionSet? {
+  @running.row((environment.name, service)).map(version => VersionSet.only(version))
+}
+
+// Whether `running` has just the releases that are recorded as running in this environment.
+pub spec fn State.runs(self, environment: Environment, running: Fleet) -> Bool {
+  every service: Name {
+    @resolves(service, @versions_in(environment, service), running.get(service))
+  }
+}
+
+// Whether the need's producer runs, and each of these versions of it is registered and meets it.
+pub spec fn State.meets(self, need: Need, producer: VersionSet?) -> Bool {
+  producer is some(versions) and every version in versions.names {
+    @contracts.row((need.producer, version)) is some(sender) and is_met_by(need, sender)
+  }
+}
+
+// Whether each version that runs in this environment is registered, and is sent all that it reads
+// by each running version of its producers.
 pub spec fn State.is_safe(self, environment: Environment) -> Bool {
   every service: Name {
-    if @version_in(environment, service) is not none {
-      @release_in(environment, service) is some(release) and every need in release.contract.reads {
-        is_met(need, @release_in(environment, need.producer))
+    if @versions_in(environment, service) is some(versions) {
+      every version in versions.names {
+        @contracts.row((service, version)) is some(consumer) and every need in consumer.reads {
+          @meets(need, @versions_in(environment, need.producer))
+        }
       }
     }
   }
@@ -83,16 +114,17 @@ pub fn State.running_in(self, environment: Environment) -> Fleet {
   for row in @running.all().under(environment.name) {
     invariant every service: Name {
       found.has(service)
-        == (@version_in(environment, service) is not none
+        == (@versions_in(environment, service) is not none
           and _rest.rows_left().get((environment.name, service)) is none)
     }
 
-    invariant every service, release in found {
-      identical(some(release), @release_in(environment, service))
+    invariant every service, releases in found {
+      @resolves(service, @versions_in(environment, service), releases)
     }
 
     (_, service) = row.key()
-    found[service] = @release(service, row.value()) else panic("a running version is registered")
+    found[service] =
+      @releases(service, VersionSet.only(row.value())) else panic("a running version is registered")
   }
 
   found

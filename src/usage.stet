@@ -1,6 +1,6 @@
 // Who reads a field, and which fields nobody reads.
 import ./contract { FieldId, Name, Need, Sends }
-import ./fleet { Fleet }
+import ./fleet { Fleet, Releases }
 
 // The fields that `producers` send, and that no consumer in any of `fleets` declares.
 pub fn unused(producers: Fleet, fleets: [Fleet]) -> List<FieldId> {
@@ -16,25 +16,37 @@ pub fn unused(producers: Fleet, fleets: [Fleet]) -> List<FieldId> {
   ids
 }
 
-// The running consumers that declare a field, or none if nothing that runs sends it. Otherwise a
+pub data Reader { consumer: Name, version: Name }
+
+// The running versions that declare a field, or none if nothing that runs sends it. Otherwise a
 // misspelled field would seem to have no readers.
-pub fn readers(running: Fleet, id: FieldId) -> List<Name>? {
+pub fn readers(running: Fleet, id: FieldId) -> List<Reader>? {
   claim (result is not none) == is_sent(running, id)
   claim if result is some(found) {
-    every service: Name {
-      found.has(service)
-        == (running.get(service) is some(release) and declares(release.contract.reads, id))
-    }
+    every reader: Reader { found.has(reader) == reader.reads(running, id) }
   }
 
-  claim if result is some(found) { found.all_distinct(service => service) }
+  claim if result is some(found) { found.all_distinct(reader => reader) }
 
   producer = try running.get(id.producer)
-  fields = try producer.contract.sends.get(id.message)
-  if not fields.has(id.field) { return none }
+  if not producer.any(release => has_field(release.contract.sends, id)) { return none }
 
-  running.keys()
-    .filter(service => running[service].contract.reads.any(need => need.field_id() == id))
+  var found = List<Reader>()
+  for consumer, releases in running { found.append(readers_among(consumer, releases, id)) }
+  found
+}
+
+fn readers_among(consumer: Name, releases: Releases, id: FieldId) -> List<Reader> {
+  releases
+    .filter(release => release.contract.reads.any(need => need.field_id() == id))
+    .map(release => Reader { consumer, version: release.version })
+}
+
+fn has_field(sends: Sends, id: FieldId) -> Bool {
+  claim result == lists(sends, id)
+
+  fields = sends.get(id.message) else return false
+  fields.has(id.field)
 }
 
 fn fields_sent(running: Fleet) -> List<FieldId> {
@@ -42,12 +54,30 @@ fn fields_sent(running: Fleet) -> List<FieldId> {
   claim result.all_distinct(id => id)
 
   var ids = List<FieldId>()
-  for producer, release in running {
+  for producer, releases in running {
     invariant every id: FieldId {
       ids.has(id) == (is_sent(running, id) and not _rest.has(id.producer))
     }
 
-    ids.append(fields_sent_by(producer, release.contract.sends))
+    ids.append(fields_sent_by_any(producer, releases))
+  }
+
+  ids
+}
+
+fn fields_sent_by_any(producer: Name, releases: Releases) -> List<FieldId> {
+  claim every id: FieldId {
+    result.has(id)
+      == (id.producer == producer and any release in releases { lists(release.contract.sends, id) })
+  }
+
+  claim result.all_distinct(id => id)
+
+  var ids = List<FieldId>()
+  for at, release in releases {
+    var added = fields_sent_by(producer, release.contract.sends)
+    added.retain(id => not releases[..at].any(earlier => has_field(earlier.contract.sends, id)))
+    ids.append(added)
   }
 
   ids
@@ -76,21 +106,24 @@ fn fields_read(running: Fleet) -> Set<FieldId> {
   claim every id: FieldId { result.has(id) == is_read(running, id) }
 
   var ids = Set<FieldId>()
-  for _, release in running {
+  for _, releases in running {
     invariant every id: FieldId {
       ids.has(id) == any consumer, done in running {
-        not _rest.has(consumer) and declares(done.contract.reads, id)
+        not _rest.has(consumer) and any release in done { declares(release.contract.reads, id) }
       }
     }
 
-    ids.extend(release.contract.reads.map(need => need.field_id()))
+    for release in releases {
+      ids.extend(release.contract.reads.map(need => need.field_id()))
+    }
   }
 
   ids
 }
 
 pub spec fn is_sent(running: Fleet, id: FieldId) -> Bool {
-  running.get(id.producer) is some(release) and lists(release.contract.sends, id)
+  running.get(id.producer) is some(releases)
+    and any release in releases { lists(release.contract.sends, id) }
 }
 
 pub spec fn lists(sends: Sends, id: FieldId) -> Bool {
@@ -98,7 +131,15 @@ pub spec fn lists(sends: Sends, id: FieldId) -> Bool {
 }
 
 pub spec fn is_read(running: Fleet, id: FieldId) -> Bool {
-  any _, release in running { declares(release.contract.reads, id) }
+  any _, releases in running {
+    any release in releases { declares(release.contract.reads, id) }
+  }
+}
+
+pub spec fn Reader.reads(self, running: Fleet, id: FieldId) -> Bool {
+  running.get(@consumer) is some(releases) and any release in releases {
+    release.version == @version and declares(release.contract.reads, id)
+  }
 }
 
 pub spec fn declares(reads: [Need], id: FieldId) -> Bool {
