@@ -1,6 +1,6 @@
 import tasks
 import server/scenarios { Reply, power_loss, start }
-import ./scenes { ask_plan, deploy, engineer, proposal, publish, running }
+import ./scenes { ask_plan, deploy, engineer, proposal, publish, running, unused, unused_in }
 
 with scenarios
 
@@ -76,14 +76,6 @@ test "whatever fails, a deployment is recorded whole or not at all, and kept onc
     expect running() == `{"billing":"2","orders":"2"}`
       or (running() == `{"billing":"1","orders":"1"}` and reply.end is not :status(200))
   })
-}
-
-fn unused_in(reply: Reply) -> List<Text> {
-  List.filled_by(reply.int_at("unused.size"), at => reply.text_at("unused.{at}.field"))
-}
-
-fn unused(environment: Str) -> List<Text> {
-  unused_in(engineer().get("/environments/{environment}/unused"))
 }
 
 test "a field is unused once its last reader has gone" {

@@ -5,8 +5,8 @@ import ./fleet { Break, Changes, Fleet, are_the_breaks, changed, is_satisfied }
 import ./state { Environment, State }
 import ./version_set { VersionSet }
 
-// For each service, the version to deploy, or null to stop it.
-pub data Proposal { changes: Map<Name, Name?> }
+// For each service, the versions to run in place of all that do, or null to stop it.
+pub data Proposal { changes: Map<Name, VersionSet?> }
 pub Proposal is Json
 
 pub data Unregistered { service: Name }
@@ -21,8 +21,7 @@ pub fn look_up(state: State, proposal: Proposal) -> Changes {
   claim if succeeds { identical(result.keys(), proposal.changes.keys()) }
   claim if succeeds {
     every service, wanted in proposal.changes {
-      result.get(service) is some(change)
-        and state.resolves(service, wanted.map(version => VersionSet.only(version)), change)
+      result.get(service) is some(change) and state.resolves(service, wanted, change)
     }
   }
 
@@ -34,9 +33,8 @@ pub fn look_up(state: State, proposal: Proposal) -> Changes {
       _rest.has(name) or is_known(state, name, asked)
     }
 
-    if wanted is some(version) {
-      changes[service] = state.releases(service, VersionSet.only(version))
-        else fail Unregistered { service }
+    if wanted is some(versions) {
+      changes[service] = state.releases(service, versions) else fail Unregistered { service }
     } else {
       if state.contracts.count_under(service) == 0 { fail Unregistered { service } }
       changes[service] = none
@@ -88,8 +86,8 @@ fn apply(edit state: State, environment: Environment, proposal: Proposal) {
     }
 
     row = (environment.name, service)
-    if wanted is some(version) {
-      state.running.put(row, version)
+    if wanted is some(versions) {
+      state.running.put(row, versions)
     } else {
       state.running.remove(row)
     }
@@ -108,9 +106,9 @@ pub spec fn Proposal.is_registered(self, state: State) -> Bool {
   every service, wanted in @changes { is_known(state, service, wanted) }
 }
 
-spec fn is_known(state: State, service: Name, wanted: Name?) -> Bool {
-  if wanted is some(version) {
-    state.contracts.row((service, version)) is not none
+spec fn is_known(state: State, service: Name, wanted: VersionSet?) -> Bool {
+  if wanted is some(versions) {
+    state.has_all(service, versions)
   } else {
     any version: Name { state.contracts.row((service, version)) is not none }
   }

@@ -44,3 +44,11 @@ pub fn running(environment: Str = "production") -> Text {
 pub fn ask_plan(changes: Str, environment: Str = "production") -> Reply {
   engineer().post("/environments/{environment}/plan", proposal(changes))
 }
+
+pub fn unused_in(reply: Reply) -> List<Text> {
+  List.filled_by(reply.int_at("unused.size"), at => reply.text_at("unused.{at}.field"))
+}
+
+pub fn unused(environment: Str) -> List<Text> {
+  unused_in(engineer().get("/environments/{environment}/unused"))
+}

@@ -14,8 +14,8 @@ pub Environment is Json
 pub type State {
   // By service and version.
   pub contracts: store.Table<(Name, Name), Frozen<Contract>> = store.Table(),
-  // The version that runs, by the environment's name and the service.
-  pub running: store.Table<(Text, Name), Name> = store.Table(),
+  // The versions that run, by the environment's name and the service.
+  pub running: store.Table<(Text, Name), VersionSet> = store.Table(),
 }
 
 pub State is store.Tables
@@ -58,7 +58,7 @@ pub spec fn State.has_contracts_of(self, service: Name, releases: Releases?) -> 
 }
 
 pub spec fn State.versions_in(self, environment: Environment, service: Name) -> VersionSet? {
-  @running.row((environment.name, service)).map(version => VersionSet.only(version))
+  @running.row((environment.name, service))
 }
 
 // Whether `running` has just the releases that are recorded as running in this environment.
@@ -103,7 +103,9 @@ spec fn State.adds_only_satisfiable_reads(self, before: State) -> Bool {
 }
 
 pub fn State.is_running(self, service: Name, version: Name) -> Bool {
-  Environment.all.any(environment => @running.get((environment.name, service)) == version)
+  Environment.all.any(environment => {
+    @running.get((environment.name, service)) is some(versions) and versions.names.has(version)
+  })
 }
 
 // What runs in this environment, in the order of the services' names.
@@ -123,8 +125,7 @@ pub fn State.running_in(self, environment: Environment) -> Fleet {
     }
 
     (_, service) = row.key()
-    found[service] =
-      @releases(service, VersionSet.only(row.value())) else panic("a running version is registered")
+    found[service] = @releases(service, row.value()) else panic("a running version is registered")
   }
 
   found

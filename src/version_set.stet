@@ -1,6 +1,7 @@
 // The versions of one service that run side by side.
 import format
 import json { Json }
+import server/store
 import ./contract { Name }
 
 pub const max_versions = 4
@@ -12,6 +13,12 @@ pub data VersionSet { names: List<Name> }
   }
 
 pub fn VersionSet.only(take name: Name) -> VersionSet { VersionSet { names: [name] } }
+
+// The store used to have one version's name in each row.
+pub VersionSet is store.Row {
+  version = 2
+  fn upgrade(take old: Name) -> VersionSet { VersionSet.only(old) }
+}
 
 type Several = List<Name>
   where 1 <= it.size <= max_versions and Set.of(it).size == it.size,
