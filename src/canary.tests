@@ -84,6 +84,25 @@ test "each recorded version outlasts a restart, counts as a reader and can't be 
   })
 }
 
+test "readers are sorted by the bytes of the consumer's name, and then of its version" {
+  scenes.with_server(() => {
+    scenes.publish("orders", "1", sends: ["id"])
+    expect deploy(`"orders":"1"`).status() == 200
+    for consumer in ["a-b", "a", "B"] {
+      for version in ["2", "10"] { scenes.publish(consumer, version, reads: ["orders.id"]) }
+      expect deploy(json.encode(consumer) + `:["2","10"]`).status() == 200
+    }
+
+    reply =
+      engineer().get("/environments/production/readers?producer=orders&message=Event&field=id")
+    found = List.filled_by(reply.int_at("readers.size"), at => {
+      ["consumer", "version"].map(part => reply.text_at("readers.{at}.{part}")).join(" ")
+    })
+
+    expect found == ["B 10", "B 2", "a 10", "a 2", "a-b 10", "a-b 2"]
+  })
+}
+
 test "a refusal names each reader's version, and the producer's only if it would run several" {
   with_canary(() => {
     expect refused(`"orders":"2"`) == ["billing 1 fax not_sent"]

@@ -1,10 +1,12 @@
 // Random registries and proposals, for comparing the server with the model.
 import random { Rng }
-import ./model { Catalog, Declared, Field, Read, Running, Sent, Step }
+import ./model { Catalog, Declared, Field, Read, Running, Sent, Step, Versions }
 
 // One name starts with another, and each field's name is in two messages of every service.
 pub const services = ["a", "ab", "b", "c"]
-pub const versions = ["1", "2", "3"]
+
+// The newest doesn't sort last.
+pub const versions = ["1", "2", "10"]
 
 pub fn all_fields() -> List<Field> {
   var fields = List<Field>()
@@ -43,6 +45,15 @@ fn draw_read(edit rng: Rng, field: Field, shape: Sent) -> Read {
   }
 }
 
+fn patch_of(version: Str) -> Text { "{version}.1" }
+
+// A patch reads less, and may drop a field. So it can often run beside its version.
+fn draw_patch(edit rng: Rng, take declared: Declared) -> Declared {
+  declared.reads.retain(_ => rng.below(3) != 0)
+  for _, edit fields in declared.sends { fields.retain((_, _) => rng.below(12) != 0) }
+  declared
+}
+
 // Versions of the same number suit each other, and each differs from the one before. So
 // every verdict is common.
 pub fn draw_catalog(edit rng: Rng) -> Catalog {
@@ -61,12 +72,30 @@ pub fn draw_catalog(edit rng: Rng) -> Catalog {
         catalog[(consumer, version)].reads.push(draw_read(edit rng, field, shape))
       }
     }
+
+    for service in services {
+      catalog[(service, patch_of(version))] = draw_patch(edit rng, catalog[(service, version)])
+    }
   }
 
   catalog
 }
 
-// Most steps go to the same version. The rest go to any, or stop their service.
+// A list of one to four versions, in any order. Most are alike.
+fn draw_list(edit rng: Rng, usual: Str) -> Versions {
+  var names: List<Text> = [usual, patch_of(usual)]
+  if rng.below(4) == 0 {
+    other = versions[rng.below(3)]
+    names.push_unique(other)
+    if rng.below(2) == 0 { names.push_unique(patch_of(other)) }
+  }
+
+  rng.shuffle(edit names)
+  if rng.below(6) == 0 { names.truncate(1) }
+  :list(names)
+}
+
+// Most steps go to the same version, alone or in a list. The rest go to any, or stop their service.
 pub fn draw_steps(edit rng: Rng) -> List<Step> {
   usual = versions[rng.below(3)]
   var steps = List<Step>()
@@ -74,8 +103,9 @@ pub fn draw_steps(edit rng: Rng) -> List<Step> {
     match rng.below(12) {
       0 | 1 => {}
       2 => steps.push(Step { service, version: none })
-      3 => steps.push(Step { service, version: versions[rng.below(3)] })
-      else => steps.push(Step { service, version: usual })
+      3 => steps.push(Step { service, version: :one(versions[rng.below(3)]) })
+      4..=7 => steps.push(Step { service, version: draw_list(edit rng, usual) })
+      else => steps.push(Step { service, version: :one(usual) })
     }
   }
 
@@ -87,7 +117,20 @@ pub fn draw_steps(edit rng: Rng) -> List<Step> {
 fn cases_in(catalog: Catalog, running: Running, steps: List<Step>) -> List<Text> {
   plan = model.plan(catalog, running, Running(), steps)
   var cases = [plan.verdict] + plan.breaks.map(broken => broken.problem)
-  if plan.verdict == "safe" and plan.order != steps { cases.push("reordered") }
+  if plan.verdict == "safe"
+      and plan.order.map(step => step.service) != steps.map(step => step.service) {
+    cases.push("reordered")
+  }
+
+  if plan.order.any(step => step.version is some(:list(_))) { cases.push("a step to several") }
+  if plan.breaks.any(broken => broken.producer_version is not none) {
+    cases.push("a break by one of several")
+  }
+
+  if plan.conflicts.any(conflict => conflict.breaks.producer_version is not none) {
+    cases.push("a conflict with one of several")
+  }
+
   if 0 < plan.conflicts.size < model.clashes(catalog, running, steps).size {
     cases.push("a wait that's on no cycle")
   }
@@ -109,5 +152,5 @@ test "every verdict and every problem is drawn often" {
     }
   }
 
-  expect counts.size == 3 + 7 + 2 and counts.all((_, count) => count >= 10)
+  expect counts.size == 3 + 7 + 5 and counts.all((_, count) => count >= 10)
 }

@@ -6,7 +6,7 @@ import server/access_test { Customer }
 import server/request_search
 import server/scenarios { Reply }
 import ./draws
-import ./model { Broken, Catalog, Field, Plan, Reader, Running, Step }
+import ./model { Broken, Catalog, Field, Plan, Reader, Running, Step, Versions }
 import ./scenes { ask_plan, deploy, engineer, manager, publish, with_server }
 
 with scenarios
@@ -22,7 +22,9 @@ fn listed<T: Json + Owned>(reply: Reply, list: Str) -> List<Text> {
   sorted(json.decode<List<T>>(reply.json_at(list)))
 }
 
-fn running_in(reply: Reply) -> Running { json.decode<Running>(reply.json_at("running")) }
+fn running_in(reply: Reply) -> Map<Text, Versions> {
+  json.decode<Map<Text, Versions>>(reply.json_at("running"))
+}
 
 fn compare_plan(reply: Reply, expected: Plan) {
   plan = json.decode<Plan>(reply.body)
@@ -37,7 +39,7 @@ fn compare_deployment(catalog: Catalog, edit running: Running, environment: Str,
   breaks = model.broken(catalog, after)
   reply = deploy(as_changes(steps), environment)
   if breaks.is_empty() {
-    expect reply.status() == 200 and running_in(reply) == after
+    expect reply.status() == 200 and running_in(reply) == model.shown(after)
     running = after
   } else {
     expect reply.status() == 409 and listed<Broken>(reply, "breaks") == sorted(breaks)
@@ -64,7 +66,7 @@ fn try_release(
 }
 
 fn compare_environment(catalog: Catalog, running: Running, elsewhere: Running, environment: Str) {
-  expect running_in(engineer().get("/environments/{environment}")) == running
+  expect running_in(engineer().get("/environments/{environment}")) == model.shown(running)
   expect listed<Field>(engineer().get("/environments/{environment}/unused"), "unused")
     == sorted(model.unused(catalog, running, elsewhere))
 }
@@ -73,7 +75,8 @@ fn compare_readers(catalog: Catalog, running: Running, environment: Str, field: 
   query = "producer={field.producer}&message={field.message}&field={field.field}"
   reply = engineer().get("/environments/{environment}/readers?{query}")
   if model.sent(catalog, running).has(field) {
-    expect listed<Reader>(reply, "readers") == sorted(model.readers(catalog, running, field))
+    expect json.decode<List<Reader>>(reply.json_at("readers"))
+      == model.readers(catalog, running, field)
   } else {
     expect reply.status() == 404
   }

@@ -16,10 +16,25 @@ pub data Read {
 
 pub data Declared { sends: Map<Text, Map<Text, Sent>> = Map(), reads: List<Read> = [] }
 pub type Catalog = Map<(Text, Text), Declared>  // by service and version
-pub type Running = Map<Text, Text>
+pub type Running = List<(Text, Text)>           // each service and version that runs, sorted
+
+pub type Versions = one(Text) | list(List<Text>)
+pub Versions is Json { tag = :untagged }
+
+pub fn Versions.names(self) -> List<Text> {
+  match self {
+    :one(name) => [name]
+    :list(names) => names
+  }
+}
+
+// How a reply writes these versions.
+fn written(names: [Text]) -> Versions {
+  if names.size == 1 { :one(names[0]) } else { :list(names.sorted()) }
+}
 
 // These are named as in the server's replies, so that those can be read into them.
-pub data Step { service: Text, version: Text? }
+pub data Step { service: Text, version: Versions? }
 pub data Field { producer: Text, message: Text, field: Text }
 pub data Reader { consumer: Text, version: Text }
 pub data Conflict { step: Text, before: Text, breaks: Broken }
@@ -28,6 +43,7 @@ pub data Broken {
   consumer: Text,
   version: Text,
   producer: Text,
+  producer_version: Text?,
   message: Text,
   field: Text,
   problem: Text,
@@ -51,18 +67,29 @@ pub Conflict is Json
 pub fn after_steps(running: Running, steps: [Step]) -> Running {
   var after = copy running
   for step in steps {
-    after.swap_remove(step.service)
-    if step.version is some(version) { after[step.service] = version }
+    after.retain(((service, _)) => service != step.service)
+    versions = step.version else continue
+    for version in versions.names() { after.push((step.service, version)) }
   }
 
-  after
+  after.sorted()
+}
+
+fn versions_of(running: Running, wanted: Str) -> List<Text> {
+  running.filter(((service, _)) => service == wanted).map(((_, version)) => version)
+}
+
+pub fn shown(running: Running) -> Map<Text, Versions> {
+  var found = Map<Text, Versions>()
+  for (service, _) in running { found[service] = written(versions_of(running, service)) }
+  found
 }
 
 pub fn sent(catalog: Catalog, running: Running) -> List<Field> {
   var found = List<Field>()
-  for producer, version in running {
+  for (producer, version) in running {
     for message, fields in catalog[(producer, version)].sends {
-      for field, _ in fields { found.push(Field { producer, message, field }) }
+      for field, _ in fields { found.push_unique(Field { producer, message, field }) }
     }
   }
 
@@ -71,7 +98,7 @@ pub fn sent(catalog: Catalog, running: Running) -> List<Field> {
 
 pub fn readers(catalog: Catalog, running: Running, field: Field) -> List<Reader> {
   var found = List<Reader>()
-  for consumer, version in running {
+  for (consumer, version) in running {
     for read in catalog[(consumer, version)].reads {
       if (read.producer, read.message, read.field) == (field.producer, field.message, field.field) {
         found.push(Reader { consumer, version })
@@ -89,9 +116,8 @@ pub fn unused(catalog: Catalog, running: Running, elsewhere: Running) -> List<Fi
   })
 }
 
-fn problem(catalog: Catalog, running: Running, read: Read) -> Text? {
-  version = running.get(read.producer) else return "producer_not_running"
-  fields = catalog[(read.producer, version)].sends.get(read.message) else return "not_sent"
+fn problem(producer: Declared, read: Read) -> Text? {
+  fields = producer.sends.get(read.message) else return "not_sent"
   shape = fields.get(read.field) else return "not_sent"
   if shape.type != read.type and "{shape.type} as {read.type}" != "integer as number" {
     return "wrong_type"
@@ -113,22 +139,35 @@ fn problem(catalog: Catalog, running: Running, read: Read) -> Text? {
 // Whether a producer that sent the field like this would satisfy the read.
 pub fn satisfies(shape: Sent, read: Read) -> Bool {
   sends = Map.of_pairs([(read.message, Map.of_pairs([(read.field, shape)]))])
-  var catalog = Catalog()
-  catalog[(read.producer, "1")] = Declared { sends }
-  problem(catalog, Map.of_pairs([(read.producer, "1")]), read) is none
+  problem(Declared { sends }, read) is none
+}
+
+// The read's problem, and the producer's version if the break names one.
+fn fault(catalog: Catalog, running: Running, read: Read) -> (Text, Text?)? {
+  versions = versions_of(running, read.producer)
+  if versions.is_empty() { return ("producer_not_running", none) }
+
+  for version in versions {
+    found = problem(catalog[(read.producer, version)], read) else continue
+    return (found, if versions.size > 1 { some(version) } else { none })
+  }
+
+  none
 }
 
 pub fn broken(catalog: Catalog, running: Running) -> List<Broken> {
   var found = List<Broken>()
-  for consumer, version in running {
+  for (consumer, version) in running {
     for read in catalog[(consumer, version)].reads {
+      (code, producer_version) = fault(catalog, running, read) else continue
       found.push(Broken {
         consumer,
         version,
         producer: read.producer,
+        producer_version,
         message: read.message,
         field: read.field,
-        problem: problem(catalog, running, read) else continue,
+        problem: code,
       })
     }
   }
@@ -144,7 +183,7 @@ fn first_safe_order(catalog: Catalog, running: Running, steps: [Step]) -> List<S
     next = after_steps(running, [step])
     if not broken(catalog, next).is_empty() { continue }
     rest = first_safe_order(catalog, next, steps.filter(other => other != step)) else continue
-    return [step] + rest
+    return [Step { ..step, version: step.version.map(asked => written(asked.names())) }] + rest
   }
 
   none
