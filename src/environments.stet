@@ -9,15 +9,15 @@ import ./proposals { Proposal }
 import ./reports { BreakReport, report_breaks }
 import ./state { database, Environment }
 import ./usage { Reader }
-import ./version_set { VersionSet }
+import ./version_set { VersionSet, max_versions }
 
 pub fn add_routes(edit router: http.Router<Text>) {
   router.read("GET /environments/:environment", show)
   router.read("GET /environments/:environment/readers", list_readers)
 
-  // These replies can name every field in the environment. The reads write their JSON inside
-  // `database.read`, where it doesn't hold up other requests.
-  router.with(http.Options { memory: 2 << 30, cpu: 5s }, large => {
+  // These replies can name every field in the environment, once for each version that reads it. The
+  // reads write their JSON inside `database.read`, where it doesn't hold up other requests.
+  router.with(http.Options { memory: max_versions * (2 << 30), cpu: 5s * max_versions }, large => {
     large.read("GET /environments/:environment/unused", list_unused)
     large.read("POST /environments/:environment/plan", make_plan)
     large.write("POST /environments/:environment/deployments", record)

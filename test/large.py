@@ -101,6 +101,29 @@ def list_unused_fields_with_both_environments_full():
         assert call("POST", f"{environment}/plan", proposal("chained"))["unused"] == unread
 
 
+def run_four_versions_of_each_service():
+    old, new = ([name, f"{name}-2", f"{name}-3", f"{name}-4"] for name in ["tangled", "renamed"])
+    for versions, declared in [(old, contract("old", "old", NAMES)), (new, contract("new", "new", NAMES))]:
+        for name in NAMES:
+            for version in versions[1:]:
+                call("PUT", f"/services/{name}/versions/{version}", declared, 201)
+
+    for environment in [TESTING, PRODUCTION]:
+        assert call("POST", f"{environment}/deployments", proposal(old))["running"] == proposal(old)["changes"]
+
+    assert call("GET", PRODUCTION)["running"] == proposal(old)["changes"]
+    assert len(call("GET", f"{PRODUCTION}/unused")["unused"]) == (SERVICES - 1) * FIELDS
+    query = f"producer={NAMES[0]}&message=Event&field={field('old', 0)}"
+    assert len(call("GET", f"{PRODUCTION}/readers?{query}")["readers"]) == 4 * SERVICES
+    assert call("POST", f"{PRODUCTION}/plan", proposal(old))["verdict"] == "safe"
+
+    for route, status in [("plan", 200), ("deployments", 409)]:
+        mixed = proposal(old[:2] + new[:2])
+        assert len(call("POST", f"{PRODUCTION}/{route}", mixed, status)["breaks"]) == 4 * SERVICES * FIELDS
+
+    assert len(call("POST", f"{PRODUCTION}/plan", proposal(new))["conflicts"]) == 8 * (SERVICES - 1) * FIELDS
+
+
 server = start()
 try:
     order_a_long_chain()
@@ -110,6 +133,7 @@ try:
     server = start()
     ask_for_the_largest_replies()
     list_unused_fields_with_both_environments_full()
+    run_four_versions_of_each_service()
     server.terminate()
     assert server.wait(30) == 0
 finally:
