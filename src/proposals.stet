@@ -81,8 +81,10 @@ fn apply(edit state: State, environment: Environment, proposal: Proposal) {
   for service, wanted in proposal.changes {
     invariant every key: (Text, Name) {
       is_done = key.0 == environment.name and proposal.changes.has(key.1) and not _rest.has(key.1)
-      state.running.row(key)
-        == if is_done { proposal.changes[key.1] } else { (old state).running.row(key) }
+      identical(
+        state.running.row(key),
+        if is_done { proposal.changes[key.1] } else { (old state).running.row(key) },
+      )
     }
 
     row = (environment.name, service)
@@ -98,7 +100,10 @@ fn apply(edit state: State, environment: Environment, proposal: Proposal) {
 spec fn Proposal.is_applied(self, before: State, after: State, environment: Environment) -> Bool {
   identical(after, State { ..before, running: after.running }) and every key: (Text, Name) {
     is_proposed = key.0 == environment.name and @changes.has(key.1)
-    after.running.row(key) == if is_proposed { @changes[key.1] } else { before.running.row(key) }
+    identical(
+      after.running.row(key),
+      if is_proposed { @changes[key.1] } else { before.running.row(key) },
+    )
   }
 }
 

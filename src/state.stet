@@ -5,7 +5,7 @@ import server/store
 import ./access
 import ./compatibility { is_satisfiable }
 import ./contract { Contract, Name, Need }
-import ./fleet { Fleet, Release, Releases, are_versions_of, is_met_by }
+import ./fleet { Fleet, Release, Releases, are_versions_of, is_met_by, is_satisfied }
 import ./version_set { VersionSet }
 
 pub type Environment = testing | production
@@ -111,6 +111,7 @@ pub fn State.is_running(self, service: Name, version: Name) -> Bool {
 // What runs in this environment, in the order of the services' names.
 pub fn State.running_in(self, environment: Environment) -> Fleet {
   claim @runs(environment, result)
+  claim is_satisfied(result) == @is_safe(environment)
 
   var found = Fleet()
   for row in @running.all().under(environment.name) {

@@ -32,11 +32,29 @@ pub fn readers(running: Fleet, id: FieldId) -> List<Reader>? {
   if not producer.any(release => has_field(release.contract.sends, id)) { return none }
 
   var found = List<Reader>()
-  for consumer, releases in running { found.append(readers_among(consumer, releases, id)) }
+  for consumer, releases in running {
+    invariant every reader: Reader {
+      found.has(reader) == (reader.reads(running, id) and not _rest.has(reader.consumer))
+    }
+
+    invariant found.all_distinct(reader => reader)
+
+    found.append(readers_among(consumer, releases, id))
+  }
+
   found
 }
 
 fn readers_among(consumer: Name, releases: Releases, id: FieldId) -> List<Reader> {
+  claim every reader: Reader {
+    result.has(reader)
+      == (reader.consumer == consumer and any release in releases {
+        release.version == reader.version and declares(release.contract.reads, id)
+      })
+  }
+
+  claim result.all_distinct(reader => reader)
+
   releases
     .filter(release => release.contract.reads.any(need => need.field_id() == id))
     .map(release => Reader { consumer, version: release.version })
@@ -113,12 +131,26 @@ fn fields_read(running: Fleet) -> Set<FieldId> {
       }
     }
 
-    for release in releases {
-      ids.extend(release.contract.reads.map(need => need.field_id()))
-    }
+    add_fields_read(edit ids, releases)
   }
 
   ids
+}
+
+fn add_fields_read(edit ids: Set<FieldId>, releases: Releases) {
+  claim every id: FieldId {
+    ids.has(id)
+      == ((old ids).has(id) or any release in releases { declares(release.contract.reads, id) })
+  }
+
+  for at, release in releases {
+    invariant every id: FieldId {
+      ids.has(id)
+        == ((old ids).has(id) or any done in releases[..at] { declares(done.contract.reads, id) })
+    }
+
+    ids.extend(release.contract.reads.map(need => need.field_id()))
+  }
 }
 
 pub spec fn is_sent(running: Fleet, id: FieldId) -> Bool {
