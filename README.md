@@ -12,6 +12,9 @@ fields that nobody reads.
 Each variable is a list of `name:token` pairs, separated by commas. Choose your own random tokens.
 `HOST` (127.0.0.1), `PORT` (8080) and `DATA` (the folder `data`) are optional.
 
+Data from a build that recorded one version of each service is upgraded as it opens. To go back to such
+a build, you'll need a backup from before the upgrade.
+
 ## An example
 
     api() { curl -s -w '\n' -H 'Authorization: Bearer [REDACTED]' "127.0.0.1:8080$@"; }
@@ -39,6 +42,34 @@ Each variable is a list of `name:token` pairs, separated by commas. Choose your 
     # {"verdict":"safe","order":[{"service":"billing","version":"2"},{"service":"orders","version":"2"}],
     #  "breaks":[],"conflicts":[],"unused":[{"producer":"orders","message":"OrderPlaced","field":"note"}]}
 
+## A canary
+
+Record every version that has an instance running. Add one before its first instance starts, and take one
+off after its last has stopped. This goes on from the example:
+
+    # Start a canary of billing 2.
+    api /environments/production/deployments --json '{"changes": {"billing": ["1", "2"]}}'
+    # {"running":{"billing":["1","2"],"orders":"1"}}
+
+    # billing 1 still reads `fax`, so even a canary of orders 2 is refused.
+    api /environments/production/deployments --json '{"changes": {"orders": ["1", "2"]}}'
+    # {"error":"breaks_consumers","message":"Nothing was recorded.","breaks":[{"consumer":"billing",
+    #  "version":"1","producer":"orders","producer_version":"2","message":"OrderPlaced","field":"fax",
+    #  "problem":"not_sent","detail":"it wouldn't be sent"}]}
+
+    # The last instance of billing 1 has stopped. To roll back, you'd record "1" instead.
+    api /environments/production/deployments --json '{"changes": {"billing": "2"}}'
+    # {"running":{"billing":"2","orders":"1"}}
+
+    # Now the canary of orders 2 can start, and later take over.
+    api /environments/production/deployments --json '{"changes": {"orders": ["1", "2"]}}'
+    # {"running":{"billing":"2","orders":["1","2"]}}
+    api /environments/production/deployments --json '{"changes": {"orders": "2"}}'
+    # {"running":{"billing":"2","orders":"2"}}
+
+Queued messages aren't counted. But a manager can keep a producer's old version on record until its queue
+drains, and until then a consumer that those messages would break is refused.
+
 ## Routes
 
 `:env` is `testing` or `production`. Every route but `GET /healthz` needs a bearer token. In a query,
@@ -48,16 +79,20 @@ write a name's `+` as `%2B`.
 |-|-|
 | `PUT /services/:service/versions/:version` | Registers a contract. 201, or 200 for the same one again in any order, or 409 for a different one |
 | `GET /services/:service/versions/:version` | Shows it |
-| `DELETE /services/:service/versions/:version` | Removes it, or 409 if it's running. Managers only |
+| `DELETE /services/:service/versions/:version` | Removes it, or 409 if it's among those that run in either environment. Managers only |
 | `GET /versions?service=&limit=&from=` | Lists versions. All three are optional, and `from` takes a page's `next` |
 | `GET /environments/:env` | Shows what runs |
-| `GET /environments/:env/readers?producer=&message=&field=` | Names a field's readers that run there, or 404 if it isn't sent there |
+| `GET /environments/:env/readers?producer=&message=&field=` | Names the versions running there that read a field, by consumer and then version, or 404 if no version there sends it |
 | `GET /environments/:env/unused` | Lists the fields that are sent there, and that no consumer running in either environment declares |
 | `POST /environments/:env/plan` | Judges `changes`, and records nothing |
 | `POST /environments/:env/deployments` | Records `changes` all at once, or 409 with the `breaks`. Managers only |
 
-`changes` maps each service to a version, or to `null` to stop it. One that isn't registered gets 422.
-A plan's `verdict` is one of:
+`changes` maps each service to a version, to a list of one to four different versions, or to `null` to stop
+it. Just those then run, in place of all that ran before. Any other list gets 400, and a version that isn't
+registered gets 422. In a reply, one version is a string, and several are a list that's sorted by bytes, so
+`10` comes before `2`.
+
+Each service's change is one step. A plan's `verdict` is one of:
 
 - `safe`: take the steps in `order`.
 - `breaks_consumers`: the readers in `breaks` would be broken once every change was made.
@@ -71,7 +106,8 @@ A contract has `sends`, `reads` or both, with up to 1,000 fields in each, in at 
 `type` is `string`, `integer`, `number`, `boolean` or `object` (whose contents aren't described). Name
 nested fields by their paths, such as `items[].price`, and don't list their parents too.
 
-A consumer is satisfied when, for each field that it reads:
+Any instance may receive any instance's message. So each running version of a consumer has to be satisfied
+by each running version of the producer, even if they're the same service. For each field that it reads:
 
 | The rule | The `problem` if it's broken |
 |-|-|
@@ -81,6 +117,9 @@ A consumer is satisfied when, for each field that it reads:
 | If the consumer lists the strings that it `handles`, the producer lists `choices`, all among them | `any_text`, `unhandled_choice` |
 | If the consumer lists strings that it `needs`, the producer's `choices`, if any, have them all | `missing_choice` |
 
+If the producer would run several versions, a break also has `producer_version`, the first in sorted order
+that fails the read. The `problem` and `detail` are that version's.
+
 No producer could satisfy a read whose `handles` is empty, or lacks a value that it `needs`. A contract
 with such a read gets 400 `bad_request`, whose `field` names the first one, as in `reads[1]`.
 
@@ -88,8 +127,8 @@ with such a read gets 400 `bad_request`, whose `field` names the first one, as i
 
 **Proved for every route,** including any that's added later, and also checked on every save:
 
-- In both environments, every running consumer is satisfied. That's true of an empty registry, and no
-  change can make it false.
+- In both environments, each running version of every consumer is satisfied by each running version of
+  its producers. That's true of an empty registry, and no change can make it false.
 - A contract is never edited, and a running version is never removed. But once a version is removed,
   its name can be registered again with another contract.
 - Only a caller with the manager's role changes what runs.
@@ -105,16 +144,19 @@ fields are about just the environment that was asked about:
 - A deployment of registered versions is accepted exactly when every consumer would be satisfied after
   it. Then just the proposed changes are made, in just that environment. Otherwise nothing changes.
 - The `breaks` are all the unmet needs of the consumers that would run, and nothing else. A field has
-  one for each reader that would break, and its `problem` is the first in the table that applies.
-- An offered order has each change once, and leaves every running consumer satisfied after each step.
+  one for each version of a reader that would break. It's about the first version of the producer that
+  fails the read, which it names only if there are several. Its `problem` is the first in the table that
+  applies to that version.
+- An offered order has each change once, and leaves every running version satisfied after each step.
   A step goes ahead of one that was proposed before it only if taking that one would break a consumer.
 - `no_safe_order` is the verdict only if no order of those changes is safe.
 - Each of the `conflicts` is a real break when `step` is taken before the other, and is listed once.
   None is missing between the steps that were found to be on a cycle. Finding the cycles is only tested.
-- A field's readers are exactly the running consumers that declare it, each listed once.
-- The unused fields are exactly those that are sent there and that no consumer running in either
+- A field's readers are exactly the running versions that declare it, each listed once. Their order is
+  only tested.
+- The unused fields are exactly those that any version sends there and that no version running in either
   environment declares, each listed once. In a plan, they're those that would be sent after the changes,
-  and that no running or proposed consumer declares.
+  and that no running or proposed version declares.
 
 **Where the proofs stop.** They run from a request's parsed values to the records in its reply
 (src/answers.stet, src/proposals.stet and src/reports.stet), and take the store's word for its tables.
@@ -124,15 +166,19 @@ of time or memory.
 **Only tested:**
 
 - Reading requests, the handlers that pass them on, statuses and JSON. The server is compared with a
-  model that tries every order, on random registries with types, optional fields, choices and two
-  messages. It checks plans, deployments, what runs, readers and unused fields, in both environments.
+  model that tries every order, on random registries with types, optional fields, choices, two messages
+  and up to four versions at once. It checks plans, deployments, what runs, readers and unused fields, in
+  both environments.
 - Finding the cycles, by that model and on every way that four steps can wait for each other.
 - Registering a version again, on random contracts that are reordered or differ in one thing.
 - That a read gets 400 if no field could satisfy it, and otherwise 201, for every `handles` and `needs`
   of up to three values. And that a saved store which holds such a read still opens.
 - By examples: which other contracts are refused, listing and removing versions, that only a manager
-  removes one, the wording of a `detail`, and which token has which role.
+  removes one, which lists of versions get 400, the wording of a `detail`, and which token has which role.
+- That a store which was saved with one version of each service opens with the same versions running.
 - By simulation: requests that race, and that an acknowledged deployment outlasts crashes and disk faults.
 - Size. The largest run, slow/largest.sh, has 500 services in each environment that each send and read
-  1,000 fields. It took under 3 GB of memory, and 2.1 s for its slowest reply. A plan's time grows with
-  the square of its steps: about 0.1 s for 2,000, and 6 s for 19,000.
+  1,000 fields. With one version of each, its slowest reply took 2.4 s. Four versions of each are 16 times
+  as many pairs to judge. A deployment then took 3 to 4 s, and the slowest reply, with 4 million conflicts,
+  took 16 s. The run's largest process had about 8 GB at its peak. A plan's time also grows with the
+  square of its steps: about 0.1 s for 2,000, and 6 s for 19,000.
