@@ -178,7 +178,7 @@ of time or memory.
 - That a store which was saved with one version of each service opens with the same versions running.
 - By simulation: requests that race, and that an acknowledged deployment outlasts crashes and disk faults.
 - Size. The largest run, slow/largest.sh, has 500 services in each environment that each send and read
-  1,000 fields. With one version of each, its slowest reply took 2.4 s. Four versions of each are 16 times
-  as many pairs to judge. A deployment then took 3 to 4 s, and the slowest reply, with 4 million conflicts,
-  took 16 s. The run's largest process had about 8 GB at its peak. A plan's time also grows with the
-  square of its steps: about 0.1 s for 2,000, and 6 s for 19,000.
+  1,000 fields. With one version of each, its slowest reply took 2 to 4 s, on a noisy machine. Four versions
+  of each are 16 times as many pairs to judge. A deployment then took 3 to 4 s, and the slowest reply, with
+  4 million conflicts, took 16 to 21 s. The run's largest process had about 8 GB at its peak. A plan's time
+  also grows with the square of its steps: about 0.1 s for 2,000, and 6 s for 19,000.
