@@ -1,7 +1,10 @@
 # Notes
 
 ## Open questions about the spec
-None.
+- What should a rolling plan offer for a service that reads its own messages, if its old and new versions
+  can't run together, as when it renames a field that only it reads? The ticket for rolling plans asks for
+  an overlap, but that step would break rule 3, and recording it would be refused. So for now the change
+  stays one step, `at_once` names it, and the verdict is still `safe`.
 
 ## Rules that must always hold
 1. After every recorded deployment, each running version of every consumer is satisfied by each running
@@ -9,7 +12,8 @@ None.
 2. A consumer in one environment never blocks or reorders a change in the other. A refusal names every
    version of a reader that would break, and the field.
 3. Every step of an offered order leaves all running consumers satisfied, as in rule 1, and the steps are
-   exactly the changes that were proposed, one for each service.
+   exactly the changes that were proposed, one for each service. A rolling plan adds only overlaps, which
+   have to leave all running consumers satisfied too.
 4. If there's a safe order, one is offered.
 5. A field that any version sends is listed as unused exactly when it's declared by no version that runs in
    either environment, and by none that the plan proposes.
@@ -17,6 +21,9 @@ None.
    that run in either environment.
 7. Only release managers change what's recorded as running, and what was acknowledged isn't lost.
 8. For each read in a newly registered contract, there's some way to send the field that would satisfy it.
+9. A rolling plan takes the services in the same order as the plain plan, and each service's last step is
+   exactly what was proposed for it.
+10. A plan without `rolling` has no overlaps and no `at_once`. The rest of a reply is the same either way.
 
 ## Other rules
 - A new consumer is refused until what it reads is sent.
@@ -37,6 +44,7 @@ None.
   fails the read, with the first problem in README.md's table that applies to that version.
 - Of the steps that are ready, the one that was proposed first goes first. A change to what already runs
   is still a step.
+- `rolling` is `true` or `false`. Anything else gets 400 `bad_request`, even `null`.
 - A plan reserves nothing. Each deployment is judged again as it's recorded.
 - A recorded deployment is judged only by where it ends, so changes with no safe order can be recorded together.
 - Any engineer may register any service, and read everything. Token holders are trusted, and have no quota.
