@@ -82,6 +82,26 @@ fn problem_with(need: Need, producer: Frozen<Contract>) -> Problem? {
   mismatch(shape, need)
 }
 
+// Whether each of a service's releases sends all that any of them reads from that same service.
+pub fn can_run_together(service: Name, releases: Releases) -> Bool {
+  claim result == every consumer in releases {
+    every need in consumer.contract.reads {
+      if need.producer == service { is_met(need, releases) }
+    }
+  }
+
+  for consumer in releases {
+    for need in consumer.contract.reads {
+      if need.producer != service { continue }
+      if releases.any(producer => problem_with(need, producer.contract) is not none) {
+        return false
+      }
+    }
+  }
+
+  true
+}
+
 // Why a need isn't met. The producer's version is given only if it runs several.
 pub data Cause { problem: Problem, producer_version: Name? = none }
 

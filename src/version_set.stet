@@ -14,6 +14,19 @@ pub data VersionSet { names: List<Name> }
 
 pub fn VersionSet.only(take name: Name) -> VersionSet { VersionSet { names: [name] } }
 
+pub fn VersionSet.includes(self, other: VersionSet) -> Bool {
+  other.names.all(name => @names.has(name))
+}
+
+// Returns none if there would be too many versions.
+pub fn VersionSet.union(self, other: VersionSet) -> VersionSet? {
+  var names = @names + other.names
+  names.sort()
+  names.dedup()
+  if names.size > max_versions { return none }
+  VersionSet { names }
+}
+
 // The store used to have one version's name in each row.
 pub VersionSet is store.Row {
   version = 2
