@@ -2,7 +2,10 @@
 import json { Json }
 import tasks
 import server/scenarios { Reply, power_loss, start }
-import ./scenes { ask_plan, deploy, engineer, manager, register, running, unused, unused_in }
+import ./scenes {
+  ask_plan, deploy, engineer, manager, publish_billing, publish_orders, register, running, unused,
+  unused_in,
+}
 
 with scenarios
 
@@ -10,17 +13,6 @@ const id = `"id":{"type":"string"}`
 const fax = `"fax":{"type":"string"}`
 const optional_fax = `"fax":{"type":"string","optional":true}`
 const email = `"email":{"type":"string"}`
-
-fn publish_orders(version: Str, fields: [Str]) {
-  contract = `{"sends":{"OrderPlaced":{` + fields.join(",") + "}}}"
-  expect register("orders", version, contract).status() == 201
-}
-
-fn publish_billing(version: Str, fields: [Str]) {
-  read = `{"producer":"orders","message":"OrderPlaced","type":"string","field":"`
-  reads = fields.map(field => read + field + `"}`)
-  expect register("billing", version, `{"reads":[` + reads.join(",") + "]}").status() == 201
-}
 
 // Production runs orders 1, and billing 1 and 2. Only billing 1 reads `fax`.
 fn with_canary(scene: fn()) {

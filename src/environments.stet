@@ -7,6 +7,7 @@ import ./answers
 import ./contract { FieldId, FieldName, Name }
 import ./proposals { Proposal }
 import ./reports { BreakReport, report_breaks }
+import ./rolling
 import ./state { database, Environment }
 import ./usage { Reader }
 import ./version_set { VersionSet, max_versions }
@@ -60,14 +61,27 @@ fn unregistered(service: Str) -> error.Error {
   )
 }
 
+// A deployment has no `rolling`, so it isn't part of a Proposal.
+data AskedPlan is Json { changes: Map<Name, VersionSet?>, rolling: Bool = false }
+
 fn make_plan(
   _: SignedIn<Text>,
   request: Request,
   environment: Environment,
-  proposal: Proposal,
+  asked: AskedPlan,
 ) -> Response {
+  proposal = Proposal { changes: asked.changes }
   database.read(request, state => {
-    report = answers.plan_for(state, environment, proposal) catch e { fail unregistered(e.service) }
+    report = {
+      if asked.rolling {
+        rolling.plan_for(state, environment, proposal)
+      } else {
+        answers.plan_for(state, environment, proposal)
+      }
+    } catch e {
+      fail unregistered(e.service)
+    }
+
     http.json_of(200, report)
   })
 }

@@ -91,6 +91,9 @@ pub data PlanReport is Json {
   breaks: List<BreakReport> = [],
   conflicts: List<ConflictReport> = [],
   unused: List<FieldId>,
+  // Only a rolling plan has this. It's the services that start a version and stop one in a single
+  // step.
+  at_once: List<Name>? = none,
 }
 
 pub fn report_plan(plan: Plan, changes: Changes, take unused: List<FieldId>) -> PlanReport {

@@ -1,8 +1,33 @@
 // Spells out a rolling release, in which a service's new versions start before its old ones stop.
+import ./answers
+import ./contract { Name }
 import ./fleet { can_run_together }
-import ./reports { Step }
+import ./proposals { Proposal }
+import ./reports { PlanReport, Step }
 import ./state { Environment, State }
 import ./version_set { VersionSet }
+
+pub fn plan_for(state: State, environment: Environment, proposal: Proposal) -> PlanReport {
+  plain = answers.plan_for(state, environment, proposal)
+  (order, at_once) = spell_out(state, environment, plain.order)
+  PlanReport { ..plain, order, at_once }
+}
+
+// Returns the steps with their overlaps, and the services that change at once.
+fn spell_out(state: State, environment: Environment, plain: [Step]) -> (List<Step>, List<Name>) {
+  var order = List<Step>(), at_once = List<Name>()
+  for step in plain {
+    match rollout_of(state, environment, step) {
+      :simple => {}
+      :overlap(both) => order.push(Step { service: step.service, version: both })
+      :at_once => at_once.push(step.service)
+    }
+
+    order.push(step)
+  }
+
+  (order, at_once)
+}
 
 // How a step of a plain plan is taken.
 type Rollout =

@@ -30,6 +30,19 @@ pub fn publish(service: Str, version: Str, sends: [Str] = [], reads: [Str] = [])
   expect register(service, version, json.encode(samples.contract_of(sends, reads))).status() == 201
 }
 
+// `fields` are the members of OrderPlaced's JSON object.
+pub fn publish_orders(version: Str, fields: [Str]) {
+  contract = `{"sends":{"OrderPlaced":{` + fields.join(",") + "}}}"
+  expect register("orders", version, contract).status() == 201
+}
+
+// `fields` are the names of the strings that it reads from OrderPlaced.
+pub fn publish_billing(version: Str, fields: [Str]) {
+  read = `{"producer":"orders","message":"OrderPlaced","type":"string","field":"`
+  reads = fields.map(field => read + field + `"}`)
+  expect register("billing", version, `{"reads":[` + reads.join(",") + "]}").status() == 201
+}
+
 // `changes` are the members of a JSON object, as in `"orders":"2","legacy":null`.
 pub fn proposal(changes: Str) -> Text { `{"changes":{` + changes + "}}" }
 
@@ -43,6 +56,15 @@ pub fn running(environment: Str = "production") -> Text {
 
 pub fn ask_plan(changes: Str, environment: Str = "production") -> Reply {
   engineer().post("/environments/{environment}/plan", proposal(changes))
+}
+
+// `rolling` is a JSON value.
+pub fn rolling_proposal(changes: Str, rolling: Str = "true") -> Text {
+  `{"changes":{` + changes + `},"rolling":` + rolling + "}"
+}
+
+pub fn ask_rolling_plan(changes: Str, environment: Str = "production") -> Reply {
+  engineer().post("/environments/{environment}/plan", rolling_proposal(changes))
 }
 
 pub fn unused_in(reply: Reply) -> List<Text> {

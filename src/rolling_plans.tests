@@ -1,0 +1,164 @@
+// Rolling plans, as the server answers them.
+import server/scenarios { Reply }
+import ./scenes {
+  ask_plan, ask_rolling_plan, deploy, engineer, manager, publish, publish_billing, publish_orders,
+  rolling_proposal, running, unused_in,
+}
+
+with scenarios
+
+const id = `"id":{"type":"string"}`
+const fax = `"fax":{"type":"string"}`
+const email = `"email":{"type":"string"}`
+
+fn with_contracts(scene: fn()) {
+  scenes.with_server(() => {
+    publish_orders("1", [id, fax])
+    publish_orders("2", [id, email])
+    for version in ["3", "4", "5", "10"] { publish_orders(version, [id, fax, email]) }
+    publish_billing("1", ["id", "fax"])
+    publish_billing("2", ["id"])
+    publish_billing("3", ["id", "email"])
+    scene()
+  })
+}
+
+// Production runs orders 1 and billing 1.
+fn with_shop(scene: fn()) {
+  with_contracts(() => {
+    expect deploy(`"billing":"1","orders":"1"`).status() == 200
+    scene()
+  })
+}
+
+// The steps of a rolling plan that has to be safe.
+fn steps(changes: Str, at_once: Str = "[]", environment: Str = "production") -> List<Text> {
+  plan = ask_rolling_plan(changes, environment)
+  expect plan.text_at("verdict") == "safe" and plan.json_at("at_once") == at_once
+  List.filled_by(plan.int_at("order.size"), at => {
+    plan.text_at("order.{at}.service") + " " + plan.json_at("order.{at}.version")
+  })
+}
+
+fn ask_with(changes: Str, rolling: Str) -> Reply {
+  engineer().post("/environments/production/plan", rolling_proposal(changes, rolling))
+}
+
+test "starting a service is one step" {
+  with_contracts(() => {
+    expect steps(`"billing":"1","orders":"1"`) == [`orders "1"`, `billing "1"`]
+  })
+}
+
+test "a change that starts a version and stops one has an overlap first, and records nothing" {
+  with_shop(() => {
+    expect ask_rolling_plan(`"orders":"2","billing":"2"`).body
+      == `{"verdict":"safe","order":[`
+        + `{"service":"billing","version":["1","2"]},{"service":"billing","version":"2"},`
+        + `{"service":"orders","version":["1","2"]},{"service":"orders","version":"2"}],`
+        + `"breaks":[],"conflicts":[],`
+        + `"unused":[{"producer":"orders","message":"OrderPlaced","field":"email"}],"at_once":[]}`
+    expect running() == `{"billing":"1","orders":"1"}`
+  })
+}
+
+test "a plan that isn't rolling has no overlaps and no at_once" {
+  with_shop(() => {
+    changes = `"orders":"2","billing":"2"`
+    for plan in [ask_plan(changes), ask_with(changes, "false")] {
+      expect plan.body
+        == `{"verdict":"safe","order":[{"service":"billing","version":"2"},`
+          + `{"service":"orders","version":"2"}],"breaks":[],"conflicts":[],`
+          + `"unused":[{"producer":"orders","message":"OrderPlaced","field":"email"}]}`
+    }
+  })
+}
+
+test "only adding versions, stopping a service or proposing what runs is one step" {
+  with_shop(() => {
+    expect steps(`"orders":["3","1"],"billing":null`) == [`orders ["1","3"]`, `billing null`]
+    expect steps(`"orders":"1"`) == [`orders "1"`]
+    expect steps("") == []
+  })
+}
+
+test "a rolling plan that isn't safe is the plain plan, with an empty at_once" {
+  with_shop(() => {
+    blocked = ask_rolling_plan(`"orders":"2"`)
+    expect blocked.text_at("verdict") == "breaks_consumers"
+    expect blocked.json_at("breaks")
+      == `[{"consumer":"billing","version":"1","producer":"orders","message":"OrderPlaced",`
+        + `"field":"fax","problem":"not_sent","detail":"it wouldn't be sent"}]`
+
+    stuck = ask_rolling_plan(`"orders":"2","billing":"3"`)
+    expect stuck.text_at("verdict") == "no_safe_order" and stuck.int_at("conflicts.size") == 2
+
+    for changes in [`"orders":"2"`, `"orders":"2","billing":"3"`] {
+      plan = ask_rolling_plan(changes)
+      expect plan.json_at("order") == "[]"
+      expect plan.body == ask_plan(changes).body.trim_suffix("}") + `,"at_once":[]}`
+    }
+  })
+}
+
+test "only dropping versions is one step, and an overlap may have four" {
+  with_shop(() => {
+    expect deploy(`"orders":["1","3","4"]`).status() == 200
+    expect steps(`"orders":"3"`) == [`orders "3"`]
+    expect steps(`"orders":["4","10"]`) == [`orders ["1","10","3","4"]`, `orders ["10","4"]`]
+  })
+}
+
+test "a change whose overlap would have five versions is one step, and at_once names it" {
+  with_shop(() => {
+    expect deploy(`"orders":["1","3","4"]`).status() == 200
+    changes = `"billing":"3","orders":["5","10"]`
+    expect steps(changes, at_once: `["orders"]`)
+      == [`orders ["10","5"]`, `billing ["1","3"]`, `billing "3"`]
+    expect unused_in(ask_rolling_plan(changes)) == []
+  })
+}
+
+test "rolling is true or false, and a deployment doesn't take it" {
+  with_shop(() => {
+    for rolling in [`"yes"`, `1`, `"true"`, `null`, `[true]`] {
+      reply = ask_with(`"billing":"2"`, rolling)
+      expect reply.status() == 400
+      expect reply.text_at("error") == "bad_request" and reply.text_at("field") == "rolling"
+    }
+
+    refusal =
+      manager().post("/environments/production/deployments", rolling_proposal(`"billing":"2"`))
+    expect refusal.status() == 400
+    expect refusal.text_at("error") == "unknown_name" and refusal.text_at("field") == "rolling"
+    expect running() == `{"billing":"1","orders":"1"}`
+  })
+}
+
+test "a rolling plan refuses an unregistered version as a plain one does" {
+  with_shop(() => {
+    refusal = ask_rolling_plan(`"orders":"9"`)
+    expect refusal.status() == 422 and refusal.text_at("field") == "changes.orders"
+  })
+}
+
+test "an overlap has only the versions that run in its own environment" {
+  with_shop(() => {
+    expect steps(`"orders":"3"`, environment: "testing") == [`orders "3"`]
+    expect deploy(`"orders":"2"`, "testing").status() == 200
+    expect steps(`"orders":"3"`, environment: "testing") == [`orders ["2","3"]`, `orders "3"`]
+  })
+}
+
+test "an overlap that would be refused isn't offered, and at_once is in the order of the steps" {
+  with_shop(() => {
+    publish("jobs", "1", sends: ["a"], reads: ["jobs.a"])
+    publish("jobs", "2", sends: ["b"], reads: ["jobs.b"])
+    publish("audit", "1", sends: ["a"], reads: ["audit.a"])
+    publish("audit", "2", reads: ["jobs.b"])
+    expect deploy(`"jobs":"1","audit":"1"`).status() == 200
+    expect deploy(`"jobs":["1","2"]`).status() == 409
+    expect steps(`"audit":"2","billing":"2","jobs":"2"`, at_once: `["jobs","audit"]`)
+      == [`billing ["1","2"]`, `billing "2"`, `jobs "2"`, `audit "2"`]
+  })
+}
