@@ -45,7 +45,7 @@ fn draw_read(edit rng: Rng, field: Field, shape: Sent) -> Read {
   }
 }
 
-fn patch_of(version: Str) -> Text { "{version}.1" }
+fn patch_of(version: Str, number: Int = 1) -> Text { "{version}.{number}" }
 
 // A patch reads less, and may drop a field. So it can often run beside its version.
 fn draw_patch(edit rng: Rng, take declared: Declared) -> Declared {
@@ -74,7 +74,10 @@ pub fn draw_catalog(edit rng: Rng) -> Catalog {
     }
 
     for service in services {
-      catalog[(service, patch_of(version))] = draw_patch(edit rng, catalog[(service, version)])
+      for number in 1..=2 {
+        catalog[(service, patch_of(version, number))] =
+          draw_patch(edit rng, catalog[(service, version)])
+      }
     }
   }
 
@@ -88,6 +91,8 @@ fn draw_list(edit rng: Rng, usual: Str) -> Versions {
     other = versions[rng.below(3)]
     names.push_unique(other)
     if rng.below(2) == 0 { names.push_unique(patch_of(other)) }
+  } else if rng.below(2) == 0 {
+    names.push(patch_of(usual, 2))
   }
 
   rng.shuffle(edit names)
@@ -135,6 +140,14 @@ fn cases_in(catalog: Catalog, running: Running, steps: List<Step>) -> List<Text>
     cases.push("a wait that's on no cycle")
   }
 
+  rolling = model.rolling_plan(catalog, running, plan)
+  if rolling.order.size > plan.order.size { cases.push("an overlap") }
+  both = Set.of(running + model.after_steps(running, steps))
+  for service in rolling.at_once else [] {
+    count = both.count(((name, _)) => name == service)
+    cases.push(if count > 4 { "an overlap of too many" } else { "an overlap that would break" })
+  }
+
   cases
 }
 
@@ -152,5 +165,5 @@ test "every verdict and every problem is drawn often" {
     }
   }
 
-  expect counts.size == 3 + 7 + 5 and counts.all((_, count) => count >= 10)
+  expect counts.size == 3 + 7 + 8 and counts.all((_, count) => count >= 10)
 }

@@ -7,7 +7,7 @@ import server/request_search
 import server/scenarios { Reply }
 import ./draws
 import ./model { Broken, Catalog, Field, Plan, Reader, Running, Step, Versions }
-import ./scenes { ask_plan, deploy, engineer, manager, publish, with_server }
+import ./scenes { ask_plan, ask_rolling_plan, deploy, engineer, manager, publish, with_server }
 
 with scenarios
 
@@ -32,6 +32,7 @@ fn compare_plan(reply: Reply, expected: Plan) {
   expect sorted(plan.breaks) == sorted(expected.breaks)
   expect sorted(plan.conflicts) == sorted(expected.conflicts)
   expect sorted(plan.unused) == sorted(expected.unused)
+  expect plan.at_once == expected.at_once
 }
 
 fn compare_deployment(catalog: Catalog, edit running: Running, environment: Str, steps: [Step]) {
@@ -46,18 +47,23 @@ fn compare_deployment(catalog: Catalog, edit running: Running, environment: Str,
   }
 }
 
-// Asks for a plan, and follows its order if it has one. Otherwise it records the steps together.
+// Asks for a plan both ways, and follows one of the orders if they're safe. Otherwise it records
+// the steps together.
 fn try_release(
   catalog: Catalog,
   edit running: Running,
   elsewhere: Running,
   environment: Str,
   steps: [Step],
+  is_rolling: Bool,
 ) {
   plan = model.plan(catalog, running, elsewhere, steps)
   compare_plan(ask_plan(as_changes(steps), environment), plan)
+  rolling = model.rolling_plan(catalog, running, plan)
+  compare_plan(ask_rolling_plan(as_changes(steps), environment), rolling)
   if plan.verdict == "safe" {
-    for step in plan.order {
+    order = if is_rolling { rolling.order } else { plan.order }
+    for step in order {
       compare_deployment(catalog, edit running, environment, [step])
     }
   } else {
@@ -93,9 +99,24 @@ test "plans, deployments and readers agree with a model that tries every order" 
 
     var testing = Running(), production = Running()
     for _ in 0..6 {
-      try_release(catalog, edit testing, production, "testing", draws.draw_steps(edit rng))
+      is_rolling = rng.below(2) == 0
+      try_release(
+        catalog,
+        edit testing,
+        production,
+        "testing",
+        draws.draw_steps(edit rng),
+        is_rolling,
+      )
       compare_environment(catalog, testing, production, "testing")
-      try_release(catalog, edit production, testing, "production", draws.draw_steps(edit rng))
+      try_release(
+        catalog,
+        edit production,
+        testing,
+        "production",
+        draws.draw_steps(edit rng),
+        is_rolling,
+      )
       compare_environment(catalog, production, testing, "production")
     }
 

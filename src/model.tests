@@ -55,6 +55,7 @@ pub data Plan {
   breaks: List<Broken> = [],
   conflicts: List<Conflict> = [],
   unused: List<Field>,
+  at_once: List<Text>? = none,
 }
 
 pub Declared is Json
@@ -222,4 +223,29 @@ pub fn plan(catalog: Catalog, running: Running, elsewhere: Running, steps: [Step
   waits = clashes(catalog, running, steps)
   conflicts = waits.filter(wait => leads_to(waits, wait.before, wait.step))
   Plan { verdict: "no_safe_order", conflicts, unused: unread }
+}
+
+// Judges each overlap against all that would run at that moment.
+pub fn rolling_plan(catalog: Catalog, running: Running, plain: Plan) -> Plan {
+  var order = List<Step>(), at_once = List<Text>()
+  for step in plain.order {
+    now = after_steps(running, order)
+    before = versions_of(now, step.service)
+    after = versions_of(after_steps(now, [step]), step.service)
+    started = after.filter(version => not before.has(version))
+    stopped = before.filter(version => not after.has(version))
+    if not started.is_empty() and not stopped.is_empty() {
+      overlap = Step { service: step.service, version: written(before + started) }
+      if before.size + started.size <= 4
+          and broken(catalog, after_steps(now, [overlap])).is_empty() {
+        order.push(overlap)
+      } else {
+        at_once.push(step.service)
+      }
+    }
+
+    order.push(step)
+  }
+
+  Plan { ..plain, order, at_once }
 }
