@@ -124,6 +124,21 @@ def run_four_versions_of_each_service():
     assert len(call("POST", f"{PRODUCTION}/plan", proposal(new))["conflicts"]) == 8 * (SERVICES - 1) * FIELDS
 
 
+def roll_services_that_read_all_their_own_fields():
+    own = [f"own-{n}" for n in range(4)]
+    for name in NAMES:
+        for version in own:
+            call("PUT", f"/services/{name}/versions/{version}", contract("old", "old", [name]), 201)
+
+    # Four other versions of each still run.
+    rolling = proposal(own[1:]) | {"rolling": True}
+    assert call("POST", f"{PRODUCTION}/plan", rolling)["at_once"] == NAMES[::-1]
+
+    call("POST", f"{PRODUCTION}/deployments", proposal(own[:3]))
+    steps = [{"service": name, "version": versions} for name in NAMES[::-1] for versions in [own, own[1:]]]
+    assert call("POST", f"{PRODUCTION}/plan", rolling)["order"] == steps
+
+
 server = start()
 try:
     order_a_long_chain()
@@ -134,6 +149,7 @@ try:
     ask_for_the_largest_replies()
     list_unused_fields_with_both_environments_full()
     run_four_versions_of_each_service()
+    roll_services_that_read_all_their_own_fields()
     server.terminate()
     assert server.wait(30) == 0
 finally:
