@@ -91,7 +91,7 @@ pub fn plan_for(state: State, environment: Environment, proposal: Proposal) -> P
   report
 }
 
-spec fn is_safe_after(state: State, environment: Environment, steps: [Step]) -> Bool {
+pub spec fn is_safe_after(state: State, environment: Environment, steps: [Step]) -> Bool {
   every service: Name {
     if versions_after(state, environment, steps, service) is some(listed) {
       every version in listed.names {
@@ -103,13 +103,14 @@ spec fn is_safe_after(state: State, environment: Environment, steps: [Step]) -> 
   }
 }
 
-spec fn versions_after(
+// A service runs what its last step says.
+pub spec fn versions_after(
   state: State,
   environment: Environment,
   steps: [Step],
   service: Name,
 ) -> VersionSet? {
-  at = steps.find_where(step => step.service == service)
+  at = steps.find_last_where(step => step.service == service)
     else return state.versions_in(environment, service)
   steps[at].version
 }

@@ -123,7 +123,7 @@ pub fn report_plan(plan: Plan, changes: Changes, take unused: List<FieldId>) -> 
 
 // Whether the report has all of the plan, and nothing else.
 pub spec fn PlanReport.tells(self, plan: Plan, changes: Changes) -> Bool {
-  match plan {
+  @at_once is none and match plan {
     :ordered(services) => @verdict is :safe
       and @breaks.is_empty()
       and @conflicts.is_empty()

@@ -20,11 +20,28 @@ pub fn VersionSet.includes(self, other: VersionSet) -> Bool {
 
 // Returns none if there would be too many versions.
 pub fn VersionSet.union(self, other: VersionSet) -> VersionSet? {
+  claim if result is some(both) { both.is_union_of(self, other) }
+  claim if result is none {
+    every both: VersionSet { not both.is_union_of(self, other) }
+  }
+
   var names = @names + other.names
   names.sort()
   names.dedup()
+  prove every both: VersionSet {
+    if both.is_union_of(self, other) { names.size <= both.names.size }
+  } by {
+    pigeonhole(names, name => name, both.names)
+  }
+
   if names.size > max_versions { return none }
   VersionSet { names }
+}
+
+pub spec fn VersionSet.is_union_of(self, one: VersionSet, other: VersionSet) -> Bool {
+  every name: Name {
+    @names.has(name) == (one.names.has(name) or other.names.has(name))
+  }
 }
 
 // The store used to have one version's name in each row.
