@@ -70,6 +70,23 @@ off after its last has stopped. This goes on from the example:
 Queued messages aren't counted. But a manager can keep a producer's old version on record until its queue
 drains, and until then a consumer that those messages would break is refused.
 
+## A rolling plan
+
+With `"rolling": true`, a plan also gives the list to record while old and new run side by side. This goes
+on from the canary, and rolls both services back:
+
+    api /environments/production/plan --json '{"changes": {"billing": "1", "orders": "1"}, "rolling": true}'
+    # {"verdict":"safe","order":[{"service":"orders","version":["1","2"]},{"service":"orders","version":"1"},
+    #  {"service":"billing","version":["1","2"]},{"service":"billing","version":"1"}],"breaks":[],
+    #  "conflicts":[],"unused":[{"producer":"orders","message":"OrderPlaced","field":"note"}],"at_once":[]}
+
+A change that both starts a version and stops one becomes two steps. The first, the overlap, has all the
+versions that run and all that are proposed. The second has just those proposed. Any other change is one step.
+
+There's no overlap if it would have more than four versions, or if the service reads its own messages and
+one of those versions would break another. The change then stays one step, and `at_once` names the service,
+in the order of the steps. To see which fields would break, ask for a plan of the overlap's list.
+
 ## Routes
 
 `:env` is `testing` or `production`. Every route but `GET /healthz` needs a bearer token. In a query,
@@ -84,7 +101,7 @@ write a name's `+` as `%2B`.
 | `GET /environments/:env` | Shows what runs |
 | `GET /environments/:env/readers?producer=&message=&field=` | Names the versions running there that read a field, by consumer and then version, or 404 if no version there sends it |
 | `GET /environments/:env/unused` | Lists the fields that are sent there, and that no consumer running in either environment declares |
-| `POST /environments/:env/plan` | Judges `changes`, and records nothing |
+| `POST /environments/:env/plan` | Judges `changes`, and records nothing. `rolling` is optional |
 | `POST /environments/:env/deployments` | Records `changes` all at once, or 409 with the `breaks`. Managers only |
 
 `changes` maps each service to a version, to a list of one to four different versions, or to `null` to stop
@@ -92,7 +109,7 @@ it. Just those then run, in place of all that ran before. Any other list gets 40
 registered gets 422. In a reply, one version is a string, and several are a list that's sorted by bytes, so
 `10` comes before `2`.
 
-Each service's change is one step. A plan's `verdict` is one of:
+Each service's change is one step, unless the plan is rolling. A plan's `verdict` is one of:
 
 - `safe`: take the steps in `order`.
 - `breaks_consumers`: the readers in `breaks` would be broken once every change was made.
@@ -147,8 +164,11 @@ fields are about just the environment that was asked about:
   one for each version of a reader that would break. It's about the first version of the producer that
   fails the read, which it names only if there are several. Its `problem` is the first in the table that
   applies to that version.
-- An offered order has each change once, and leaves every running version satisfied after each step.
+- A plain plan's order has each change once, and leaves every running version satisfied after each step.
   A step goes ahead of one that was proposed before it only if taking that one would break a consumer.
+- A rolling plan takes the services in the plain plan's order, and each one's last step is what was proposed
+  for it. Every running version is satisfied after each step, including the overlaps. Its overlaps and
+  `at_once` are exactly those described above, and the rest is the plain plan's, which has no `at_once`.
 - `no_safe_order` is the verdict only if no order of those changes is safe.
 - Each of the `conflicts` is a real break when `step` is taken before the other, and is listed once.
   None is missing between the steps that were found to be on a cycle. Finding the cycles is only tested.
@@ -167,18 +187,20 @@ of time or memory.
 
 - Reading requests, the handlers that pass them on, statuses and JSON. The server is compared with a
   model that tries every order, on random registries with types, optional fields, choices, two messages
-  and up to four versions at once. It checks plans, deployments, what runs, readers and unused fields, in
-  both environments.
+  and up to four versions at once. It checks plain and rolling plans, deployments, what runs, readers and
+  unused fields, in both environments.
 - Finding the cycles, by that model and on every way that four steps can wait for each other.
 - Registering a version again, on random contracts that are reordered or differ in one thing.
 - That a read gets 400 if no field could satisfy it, and otherwise 201, for every `handles` and `needs`
   of up to three values. And that a saved store which holds such a read still opens.
 - By examples: which other contracts are refused, listing and removing versions, that only a manager
-  removes one, which lists of versions get 400, the wording of a `detail`, and which token has which role.
+  removes one, which lists of versions and values of `rolling` get 400, the wording of a `detail`, and
+  which token has which role.
 - That a store which was saved with one version of each service opens with the same versions running.
 - By simulation: requests that race, and that an acknowledged deployment outlasts crashes and disk faults.
 - Size. The largest run, slow/largest.sh, has 500 services in each environment that each send and read
   1,000 fields. With one version of each, its slowest reply took 2 to 4 s, on a noisy machine. Four versions
-  of each are 16 times as many pairs to judge. A deployment then took 3 to 4 s, and the slowest reply, with
-  4 million conflicts, took 16 to 21 s. The run's largest process had about 8 GB at its peak. A plan's time
-  also grows with the square of its steps: about 0.1 s for 2,000, and 6 s for 19,000.
+  of each are 16 times as many pairs to judge. A deployment then took 2 to 4 s, and the slowest reply, with
+  4 million conflicts, took 11 to 21 s. A rolling plan with an overlap of four for each service took 2 s.
+  The run's largest process had about 8 GB at its peak. A plan's time also grows with the square of its
+  steps: about 0.1 s for 2,000, and 6 s for 19,000.
