@@ -142,6 +142,10 @@ with such a read gets 400 `bad_request`, whose `field` names the first one, as i
 
 ## What's proved, and what isn't
 
+All of this is about what contracts declare, and what's recorded as running. A step counts as happening all
+at once, so a service's old and new versions are judged against each other only if a step lists them
+together. In a plain plan, or for a service in `at_once`, `safe` doesn't say that they can run side by side.
+
 **Proved for every route,** including any that's added later, and also checked on every save:
 
 - In both environments, each running version of every consumer is satisfied by each running version of
@@ -150,38 +154,39 @@ with such a read gets 400 `bad_request`, whose `field` names the first one, as i
   its name can be registered again with another contract.
 - Only a caller with the manager's role changes what runs.
 
-**Proved for every route,** with no check as it saves: for each read in a contract that's added, there's
-some way to send the field that would satisfy it. That's about each read alone, and not all of them at once.
+**Proved for every route,** with no check as it saves: each read in a new contract could be satisfied by
+some producer. That's about each read alone, so the contract as a whole may still be unable to run.
 
-**Proved of each answer,** from the stored rows and the versions that were proposed. All but the unused
-fields are about just the environment that was asked about:
+**Proved of each answer.** The unused fields count the consumers in both environments. Everything else is
+about just the environment that was asked about:
 
-- A field is accepted exactly by the rules above, and then its producer declares no value that the
-  consumer's declaration rules out. That says nothing of what's inside an `object`.
+- A read is satisfied exactly when it passes the table under Contracts. The producer then declares no value
+  that the consumer rules out. That says nothing of what's inside an `object`.
 - A deployment of registered versions is accepted exactly when every consumer would be satisfied after
   it. Then just the proposed changes are made, in just that environment. Otherwise nothing changes.
-- The `breaks` are all the unmet needs of the consumers that would run, and nothing else. A field has
-  one for each version of a reader that would break. It's about the first version of the producer that
-  fails the read, which it names only if there are several. Its `problem` is the first in the table that
-  applies to that version.
+- The `breaks` are exactly the reads that wouldn't be satisfied, once for each version of a reader. Each is
+  about the first version of the producer that fails the read, and has the first `problem` in the table
+  that applies. It names that version only if the producer would run several.
 - A plain plan's order has each change once, and leaves every running version satisfied after each step.
   A step goes ahead of one that was proposed before it only if taking that one would break a consumer.
 - A rolling plan takes the services in the plain plan's order, and each one's last step is what was proposed
-  for it. Every running version is satisfied after each step, including the overlaps. Its overlaps and
-  `at_once` are exactly those described above, and the rest is the plain plan's, which has no `at_once`.
+  for it. Every running version is satisfied after each step, including the overlaps.
+- A rolling plan's overlaps and `at_once` are exactly as described above, though the limit of four is only
+  tested. Its verdict, breaks, conflicts and unused fields are the plain plan's. A plain plan has no `at_once`.
 - `no_safe_order` is the verdict only if no order of those changes is safe.
 - Each of the `conflicts` is a real break when `step` is taken before the other, and is listed once.
-  None is missing between the steps that were found to be on a cycle. Finding the cycles is only tested.
+  None is missing among the steps that were found to wait for each other in a cycle. Finding those cycles
+  is only tested.
 - A field's readers are exactly the running versions that declare it, each listed once. Their order is
   only tested.
 - The unused fields are exactly those that any version sends there and that no version running in either
   environment declares, each listed once. In a plan, they're those that would be sent after the changes,
   and that no running or proposed version declares.
 
-**Where the proofs stop.** They run from a request's parsed values to the records in its reply
-(src/answers.stet, src/proposals.stet and src/reports.stet), and take the store's word for its tables.
-They're about the answers that are returned, so they don't rule out a crash or a request that runs out
-of time or memory.
+**Where the proofs stop.** They cover working out an answer from the stored data (src/answers.stet,
+src/rolling.stet, src/proposals.stet and src/reports.stet). It's only tested that a contract is stored as
+it was sent, and that a route passes on the environment, changes and `rolling` that it was given. The proofs
+trust the store, and don't rule out a crash or a request that runs out of time or memory.
 
 **Only tested:**
 
