@@ -44,3 +44,39 @@ And a small one, which follows from the limit of 256 KiB:
 
 7. **A large contract can't always be sent back as it's shown,** since the reply writes out the defaults.
    One of 251,917 bytes got 201, was shown in 277,417, and that got 413. It would matter in copying a registry.
+
+## 2027-01-07, a second review, at 6abcc65
+
+**No bug was found.** This one looked where the first didn't.
+
+### What was tried, on the built server
+- 15,000 random requests without `rolling`, sent to this build and to the one before the ticket (40649e3).
+  Every status and body was the same, byte for byte, and so were the plans with `"rolling": false`.
+- A store of 4,000 services from the build before canaries (cc3e2e9), killed at 30 moments of its first
+  start on this one. Nothing was lost. The old build refuses the data once this one has recorded a deployment.
+- 16 kills and clean stops among 29,000 registrations of large contracts, nearly all removed again, so that
+  the journal was rewritten. And a journal that couldn't grow, which gave 507 and then recovered. Every
+  acknowledged change was kept, and nothing that got 507 was saved.
+- 8,600 plans and reads during 4,500 deployments: each reply was of one whole state. Callers that hang up.
+  Paging through 100,000 versions while others came and went.
+- Up to 48 large plans at once, with memory limits from 256 MB up. Some got 503, 504 or 507, but the server
+  stayed up, and registrations still went through.
+- Control characters, quotes and Unicode in fields and choices, across a restart. Bodies of the wrong shape,
+  idempotency keys across environments, callers and a crash, and the densest bodies that fit in 256 KiB.
+  The slowest was a rolling plan of 26,000 services, at 9 s.
+
+### For the owner to decide
+These were seen, and break no rule in README.md or NOTES.md, but could hurt a user. Worst first.
+
+8. **Recording a step of an older plan can take another manager's canary off the record, with no warning.**
+   `billing` 1 runs, and Max's rolling plan of `{"billing":"2"}` offers `["1","2"]`. Mia then records
+   `["1","3"]`, for a canary that alone reads `fax`. Max records his step, and gets 200. Now `fax` is listed as
+   unused, and an `orders` that drops it gets 200, where it got 409 before, though nobody stopped the canary.
+   Neither the reply nor the log names the version that was taken off, and `If-Match` is ignored. Should a
+   deployment be able to say what it expects to replace, and be refused if something else runs?
+9. **Keeping a version on record until its queue drains also keeps its reads.** `mid` 1 reads `a` from `up`,
+   and `mid` 2 doesn't. While `["1","2"]` is recorded just for the queue, as README.md suggests, an `up` that
+   drops `a` gets 409, for a reader that has stopped. That errs on the safe side, but README.md doesn't say so.
+10. **A token that's in both `ENGINEER_TOKENS` and `MANAGER_TOKENS` is a manager's,** even under two names.
+    The server starts, and the engineer's deployment is recorded, and logged under the manager's name.
+    Should it refuse to start?
