@@ -50,6 +50,15 @@ pub fn deploy(changes: Str, environment: Str = "production") -> Reply {
   manager().post("/environments/{environment}/deployments", proposal(changes))
 }
 
+// `expected` is a JSON value.
+pub fn expecting_proposal(changes: Str, expected: Str) -> Text {
+  `{"changes":{` + changes + `},"expect":` + expected + "}"
+}
+
+pub fn deploy_expecting(changes: Str, expected: Str, environment: Str = "production") -> Reply {
+  manager().post("/environments/{environment}/deployments", expecting_proposal(changes, expected))
+}
+
 pub fn running(environment: Str = "production") -> Text {
   engineer().get("/environments/{environment}").json_at("running")
 }

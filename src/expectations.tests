@@ -1,0 +1,97 @@
+// Deployments that say what they expect to be running.
+import tasks
+import server/scenarios { Reply }
+import ./scenes { deploy, deploy_expecting, engineer, expecting_proposal, publish, running, unused }
+
+with scenarios
+
+const with_the_canary = `{"billing":["1","3"],"orders":"1"}`
+
+// Production runs orders 1, billing 1, and a canary of billing 3, which alone reads `fax`.
+fn with_canary(scene: fn()) {
+  scenes.with_server(() => {
+    publish("orders", "1", sends: ["id", "fax"])
+    publish("orders", "2", sends: ["id"])
+    for version in ["1", "2"] { publish("billing", version, reads: ["orders.id"]) }
+    publish("billing", "3", reads: ["orders.id", "orders.fax"])
+    expect deploy_expecting(`"orders":"1","billing":"1"`, `{"orders":null,"billing":null}`).status()
+      == 200
+    expect deploy_expecting(`"billing":["1","3"]`, `{"billing":["1"]}`).status() == 200
+    scene()
+  })
+}
+
+fn expect_mismatch(reply: Reply, running_now: Str = with_the_canary) {
+  expect reply.status() == 409
+  expect reply.body
+    == `{"error":"not_as_expected","message":"Nothing was recorded.","running":` + running_now + "}"
+}
+
+test "a step of an older plan doesn't take a canary off the record" {
+  with_canary(() => {
+    expect_mismatch(deploy_expecting(`"billing":["1","2"]`, `{"billing":"1"}`))
+    expect running() == with_the_canary and unused("production") == []
+  })
+}
+
+test "a mismatch may be of any service, and comes before 422 and breaks_consumers" {
+  with_canary(() => {
+    expect_mismatch(deploy_expecting(`"orders":"2"`, `{"billing":"3"}`))
+    expect_mismatch(deploy_expecting(`"orders":"9"`, `{"billing":null}`))
+    expect_mismatch(deploy_expecting("", `{"orders":"9"}`))
+    expect_mismatch(deploy_expecting("", `{"orders":"1","billing":["1","2","3"]}`))
+    expect_mismatch(deploy_expecting("", `{"orders":"1"}`, "testing"), "\{}")
+  })
+}
+
+test "if what's expected runs, a deployment is answered as any other is" {
+  with_canary(() => {
+    expected = `{"billing":["3","1"],"unknown":null}`
+    for (changes, status) in [(`"orders":"2"`, 409), (`"orders":"9"`, 422)] {
+      reply = deploy_expecting(changes, expected)
+      expect reply.status() == status and reply.body == deploy(changes).body
+    }
+
+    expect deploy_expecting(`"billing":["1","2","3"]`, expected).status() == 200
+    expect running() == `{"billing":["1","2","3"],"orders":"1"}`
+  })
+}
+
+test "expect has the form of changes, and a plan doesn't take it" {
+  with_canary(() => {
+    for (expected, field) in [
+      (`{"billing":[]}`, "expect.billing"),
+      (`{"billing":["1","1"]}`, "expect.billing"),
+      (`{"billing":["1","2","3","4","5"]}`, "expect.billing"),
+      (`{"billing":["1","3"],"billing":null}`, "expect.billing"),
+      (`null`, "expect"),
+      (`[]`, "expect"),
+    ] {
+      reply = deploy_expecting("", expected)
+      expect reply.status() == 400
+      expect reply.text_at("error") == "bad_request" and reply.text_at("field") == field
+    }
+
+    expect deploy_expecting("", "\{}").status() == 200
+
+    plan = engineer().post("/environments/production/plan", expecting_proposal("", "\{}"))
+    expect plan.status() == 400
+    expect plan.text_at("error") == "unknown_name" and plan.text_at("field") == "expect"
+  })
+}
+
+test "of twenty deployments at once that expect the same, just one is recorded" {
+  with_canary(() => {
+    expect deploy(`"billing":["1","2","3"]`).status() == 200
+    rivals = List.filled_by(20, at => "\"billing\":\"{1 + at % 2}\"")
+    replies = simulate(
+      only: [],
+      () => tasks.map(rivals, changes => deploy_expecting(changes, `{"billing":["1","2","3"]}`)),
+    )
+    winner = replies.find_where(reply => reply.status() == 200) else panic("none was recorded")
+    expect running() == "\{{rivals[winner]},\"orders\":\"1\"}"
+    for at, reply in replies {
+      if at != winner { expect_mismatch(reply, running()) }
+    }
+  })
+}
