@@ -118,6 +118,26 @@ pub fn draw_steps(edit rng: Rng) -> List<Step> {
   steps
 }
 
+// What a manager who saw `seen` expects of some of the services, whether or not they're to change.
+pub fn draw_expected(edit rng: Rng, seen: Running) -> List<Step> {
+  var expected = List<Step>()
+  for service in services {
+    if rng.below(2) == 0 { continue }
+    var names = model.versions_of(seen, service)
+    rng.shuffle(edit names)
+    version: Versions? = match names {
+      [] => none
+      [name] if rng.below(2) == 0 => :one(name)
+      else => :list(names)
+    }
+
+    expected.push(Step { service, version })
+  }
+
+  rng.shuffle(edit expected)
+  expected
+}
+
 // What a plan exercises.
 fn cases_in(catalog: Catalog, running: Running, steps: List<Step>) -> List<Text> {
   plan = model.plan(catalog, running, Running(), steps)

@@ -26,6 +26,12 @@ fn running_in(reply: Reply) -> Map<Text, Versions> {
   json.decode<Map<Text, Versions>>(reply.json_at("running"))
 }
 
+fn register_all(catalog: Catalog) {
+  for (service, version), declared in catalog {
+    expect scenes.register(service, version, json.encode(declared)).status() == 201
+  }
+}
+
 fn compare_plan(reply: Reply, expected: Plan) {
   plan = json.decode<Plan>(reply.body)
   expect plan.verdict == expected.verdict and plan.order == expected.order
@@ -35,11 +41,25 @@ fn compare_plan(reply: Reply, expected: Plan) {
   expect plan.at_once == expected.at_once
 }
 
-fn compare_deployment(catalog: Catalog, edit running: Running, environment: Str, steps: [Step]) {
+fn compare_deployment(
+  catalog: Catalog,
+  edit running: Running,
+  environment: Str,
+  steps: [Step],
+  expected: [Step] = [],
+) {
   after = model.after_steps(running, steps)
   breaks = model.broken(catalog, after)
-  reply = deploy(as_changes(steps), environment)
-  if breaks.is_empty() {
+  reply = if expected.is_empty() {
+    deploy(as_changes(steps), environment)
+  } else {
+    scenes.deploy_expecting(as_changes(steps), "\{{as_changes(expected)}}", environment)
+  }
+
+  if not model.is_as_expected(running, expected) {
+    expect reply.status() == 409 and reply.text_at("error") == "not_as_expected"
+    expect running_in(reply) == model.shown(running)
+  } else if breaks.is_empty() {
     expect reply.status() == 200 and running_in(reply) == model.shown(after)
     running = after
   } else {
@@ -93,10 +113,7 @@ test "plans, deployments and readers agree with a model that tries every order" 
   with_server(() => {
     var rng = random.new(seed)
     catalog = draws.draw_catalog(edit rng)
-    for (service, version), declared in catalog {
-      expect scenes.register(service, version, json.encode(declared)).status() == 201
-    }
-
+    register_all(catalog)
     var testing = Running(), production = Running()
     for _ in 0..6 {
       is_rolling = rng.below(2) == 0
@@ -124,6 +141,30 @@ test "plans, deployments and readers agree with a model that tries every order" 
     for field in draws.all_fields() {
       compare_readers(catalog, testing, "testing", field)
       compare_readers(catalog, production, "production", field)
+    }
+  })
+}
+
+test "a manager who goes by an earlier look is refused exactly when what they expect has changed" (
+  seed: u64,
+) {
+  set_time_limit(5m)
+  with_server(() => {
+    var rng = random.new(seed)
+    catalog = draws.draw_catalog(edit rng)
+    register_all(catalog)
+
+    // Each look is at either environment, at some moment so far.
+    var environments = [Running(), Running()], looks: List<Running> = [Running()]
+    for _ in 0..30 {
+      at = rng.below(2)
+      name = ["testing", "production"][at]
+      edit running = environments[at]
+      seen = if rng.below(2) == 0 { running } else { looks[rng.below(looks.size)] }
+      expected = draws.draw_expected(edit rng, seen)
+      compare_deployment(catalog, edit running, name, draws.draw_steps(edit rng), expected)
+      expect running_in(engineer().get("/environments/{name}")) == model.shown(running)
+      looks.push_unique(running)
     }
   })
 }

@@ -76,7 +76,12 @@ pub fn after_steps(running: Running, steps: [Step]) -> Running {
   after.sorted()
 }
 
-fn versions_of(running: Running, wanted: Str) -> List<Text> {
+// If what's expected already runs, then taking it as steps would change nothing.
+pub fn is_as_expected(running: Running, expected: [Step]) -> Bool {
+  after_steps(running, expected) == running
+}
+
+pub fn versions_of(running: Running, wanted: Str) -> List<Text> {
   running.filter(((service, _)) => service == wanted).map(((_, version)) => version)
 }
 
