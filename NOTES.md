@@ -24,6 +24,8 @@
 9. A rolling plan takes the services in the same order as the plain plan, and each service's last step is
    exactly what was proposed for it.
 10. A plan without `rolling` has no overlaps and no `at_once`. The rest of a reply is the same either way.
+11. A deployment is recorded only if what it expects runs at that moment, even when managers record at the
+    same time.
 
 ## Other rules
 - A new consumer is refused until what it reads is sent.
@@ -46,6 +48,10 @@
   is still a step.
 - `rolling` is `true` or `false`. Anything else gets 400 `bad_request`, even `null`.
 - A plan reserves nothing. Each deployment is judged again as it's recorded.
+- A malformed `expect` gets 400 `bad_request`, even `null`, and an empty one checks nothing. A plan refuses
+  it as an unknown name.
+- `expect` compares only names. A version that isn't registered is just a mismatch, and `null` matches a
+  service that nobody has registered.
 - A recorded deployment is judged only by where it ends, so changes with no safe order can be recorded together.
 - Any engineer may register any service, and read everything. Token holders are trusted, and have no quota.
 - Two contracts are the same if they differ only in order, or in whether a default is written out.

@@ -87,6 +87,32 @@ There's no overlap if it would have more than four versions, or if the service r
 one of those versions would break another. The change then stays one step, and `at_once` names the service,
 in the order of the steps. To see which fields would break, ask for a plan of the overlap's list.
 
+## Following a plan
+
+A plan reserves nothing, and a step replaces all of a service's versions. So read what runs, then plan, and
+record each step with `expect`. This goes on from the rolling plan:
+
+    api /environments/production
+    # {"running":{"billing":"2","orders":"2"}}
+
+    api /environments/production/plan --json '{"changes": {"orders": "1"}, "rolling": true}'
+    # {"verdict":"safe","order":[{"service":"orders","version":["1","2"]},{"service":"orders","version":"1"}],…
+
+    # A service's first step expects what you read, and its second expects the first.
+    api /environments/production/deployments --json '{"changes": {"orders": ["1", "2"]}, "expect": {"orders": "2"}}'
+    # {"running":{"billing":"2","orders":["1","2"]}}
+    api /environments/production/deployments --json '{"changes": {"orders": "1"}, "expect": {"orders": ["1", "2"]}}'
+    # {"running":{"billing":"2","orders":"1"}}
+
+    # Another manager still goes by what they read earlier. They have to read and plan again.
+    api /environments/production/deployments --json '{"changes": {"orders": ["1", "2"]}, "expect": {"orders": "2"}}'
+    # {"error":"not_as_expected","message":"Nothing was recorded.","running":{"billing":"2","orders":"1"}}
+
+`expect` has the form of `changes`, with `null` for a service that isn't running. It may name any service,
+changed or not. If one doesn't run exactly those versions, the reply is 409 `not_as_expected`, with all that
+runs there. That comes before 422 and `breaks_consumers`. A service that `expect` doesn't name isn't checked,
+so a deployment without it can take another manager's canary off the record.
+
 ## Routes
 
 `:env` is `testing` or `production`. Every route but `GET /healthz` needs a bearer token. In a query,
@@ -102,7 +128,7 @@ write a name's `+` as `%2B`.
 | `GET /environments/:env/readers?producer=&message=&field=` | Names the versions running there that read a field, by consumer and then version, or 404 if no version there sends it |
 | `GET /environments/:env/unused` | Lists the fields that are sent there, and that no consumer running in either environment declares |
 | `POST /environments/:env/plan` | Judges `changes`, and records nothing. `rolling` is optional |
-| `POST /environments/:env/deployments` | Records `changes` all at once, or 409 with the `breaks`. Managers only |
+| `POST /environments/:env/deployments` | Records `changes` all at once, or 409 with the `breaks`. `expect` is optional. Managers only |
 
 `changes` maps each service to a version, to a list of one to four different versions, or to `null` to stop
 it. Just those then run, in place of all that ran before. Any other list gets 400, and a version that isn't
@@ -162,8 +188,11 @@ about just the environment that was asked about:
 
 - A read is satisfied exactly when it passes the table under Contracts. The producer then declares no value
   that the consumer rules out. That says nothing of what's inside an `object`.
-- A deployment of registered versions is accepted exactly when every consumer would be satisfied after
-  it. Then just the proposed changes are made, in just that environment. Otherwise nothing changes.
+- A deployment is `not_as_expected` exactly when a service in `expect` doesn't run just those versions. The
+  answer then has all that runs, and nothing changes. So if `expect` names a service, no version of it is
+  taken off the record that `expect` doesn't list.
+- Any other deployment of registered versions is accepted exactly when every consumer would be satisfied
+  after it. Then just the proposed changes are made, in just that environment. Otherwise nothing changes.
 - The `breaks` are exactly the reads that wouldn't be satisfied, once for each version of a reader. Each is
   about the first version of the producer that fails the read, and has the first `problem` in the table
   that applies. It names that version only if the producer would run several.
@@ -185,24 +214,26 @@ about just the environment that was asked about:
 
 **Where the proofs stop.** They cover working out an answer from the stored data (src/answers.stet,
 src/rolling.stet, src/proposals.stet and src/reports.stet). It's only tested that a contract is stored as
-it was sent, and that a route passes on the environment, changes and `rolling` that it was given. The proofs
-trust the store, and don't rule out a crash or a request that runs out of time or memory.
+it was sent, and that a route passes on the environment, changes, `expect` and `rolling` that it was given.
+The proofs trust the store to make one change at a time, and to keep it. They don't rule out a crash, or a
+request that runs out of time or memory.
 
 **Only tested:**
 
 - Reading requests, the handlers that pass them on, statuses and JSON. The server is compared with a
   model that tries every order, on random registries with types, optional fields, choices, two messages
   and up to four versions at once. It checks plain and rolling plans, deployments, what runs, readers and
-  unused fields, in both environments.
+  unused fields, in both environments, and deployments that expect what ran at an earlier moment.
 - Finding the cycles, by that model and on every way that four steps can wait for each other.
 - Registering a version again, on random contracts that are reordered or differ in one thing.
 - That a read gets 400 if no field could satisfy it, and otherwise 201, for every `handles` and `needs`
   of up to three values. And that a saved store which holds such a read still opens.
 - By examples: which other contracts are refused, listing and removing versions, that only a manager
-  removes one, which lists of versions and values of `rolling` get 400, the wording of a `detail`, and
-  which token has which role.
+  removes one, which lists of versions and values of `expect` and `rolling` get 400, the wording of a
+  `detail`, and which token has which role.
 - That a store which was saved with one version of each service opens with the same versions running.
-- By simulation: requests that race, and that an acknowledged deployment outlasts crashes and disk faults.
+- By simulation: requests that race, including twenty deployments that expect the same, and that an
+  acknowledged deployment outlasts crashes and disk faults.
 - Size. The largest run, slow/largest.sh, has 500 services in each environment that each send and read
   1,000 fields. With one version of each, its slowest reply took 2 to 4 s, on a noisy machine. Four versions
   of each are 16 times as many pairs to judge. A deployment then took 2 to 4 s, and the slowest reply, with

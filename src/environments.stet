@@ -5,7 +5,7 @@ import server/http { Request, Response, SignedIn, Staff }
 import server/verbs { Verbs }
 import ./answers
 import ./contract { FieldId, FieldName, Name }
-import ./proposals { Proposal }
+import ./proposals { Expected, Proposal }
 import ./reports { BreakReport, report_breaks }
 import ./rolling
 import ./state { database, Environment }
@@ -61,7 +61,6 @@ fn unregistered(service: Str) -> error.Error {
   )
 }
 
-// A deployment has no `rolling`, so it isn't part of a Proposal.
 data AskedPlan is Json { changes: Map<Name, VersionSet?>, rolling: Bool = false }
 
 fn make_plan(
@@ -86,26 +85,35 @@ fn make_plan(
   })
 }
 
-data Refusal is Json { error: Text, message: Text, breaks: List<BreakReport> }
+data AskedDeployment { changes: Map<Name, VersionSet?>, expected: Expected = Map() }
+AskedDeployment is Json { expected as "expect" }
+
+data Refusal is Json {
+  error: Text,
+  message: Text = "Nothing was recorded.",
+  breaks: List<BreakReport>? = none,
+  running: Map<Name, VersionSet>? = none,
+}
+
+fn refuse(refusal: Refusal) -> Response { http.json(409, json.encode(refusal)) }
 
 fn record(
   caller: Staff<Text>,
   request: Request,
   environment: Environment,
-  proposal: Proposal,
+  asked: AskedDeployment,
 ) -> Response {
+  proposal = Proposal { changes: asked.changes }
   database.write(request, caller, (state, _) => {
-    outcome = proposals.record(edit state, environment, proposal) catch e {
+    outcome = proposals.record(edit state, environment, proposal, asked.expected) catch e {
       fail unregistered(e.service)
     }
 
     match outcome {
       :recorded(running) => http.json_of(200, Running { running: answers.versions(running) })
-      :refused(found) => {
-        breaks = report_breaks(found)
-        refusal = Refusal { error: "breaks_consumers", message: "Nothing was recorded.", breaks }
-        http.json(409, json.encode(refusal))
-      }
+      :refused(found) => refuse(Refusal { error: "breaks_consumers", breaks: report_breaks(found) })
+      :not_as_expected(running) =>
+        refuse(Refusal { error: "not_as_expected", running: answers.versions(running) })
     }
   })
 }

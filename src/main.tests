@@ -179,6 +179,7 @@ fn set_up_team(name: Str) -> Customer {
   publish(consumer, "1", reads: ["{producer}.id"])
   changes = "\"{producer}\":\"1\",\"{consumer}\":\"1\""
   expect ask_plan(changes).status() == 200 and deploy(changes).status() == 200
+  expect scenes.deploy_expecting(changes, "\{{changes}}").status() == 200
   expect engineer()
       .get("/environments/production/readers?producer={producer}&message=Event&field=id")
       .status()

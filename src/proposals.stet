@@ -1,5 +1,4 @@
 // A proposed set of deployments, the registered releases that it names, and how it's recorded.
-import json { Json }
 import ./contract { Name }
 import ./fleet { Break, Changes, Fleet, are_the_breaks, changed, is_satisfied }
 import ./state { Environment, State }
@@ -7,7 +6,9 @@ import ./version_set { VersionSet }
 
 // For each service, the versions to run in place of all that do, or null to stop it.
 pub data Proposal { changes: Map<Name, VersionSet?> }
-pub Proposal is Json
+
+// For each service, the versions that a manager takes to be running, or null if none are.
+pub type Expected = Map<Name, VersionSet?>
 
 pub data Unregistered { service: Name }
 
@@ -44,16 +45,34 @@ pub fn look_up(state: State, proposal: Proposal) -> Changes {
   changes
 }
 
-pub type Outcome = recorded(Fleet) | refused(List<Break>)
+pub type Outcome =
+  | recorded(Fleet)
+  | refused(List<Break>)
+  | not_as_expected(Fleet)  // This is what runs.
 
 // The changes are recorded together, so only the state that they lead to is judged.
-pub fn record(edit state: State, environment: Environment, proposal: Proposal) -> Outcome {
-  claim succeeds == proposal.is_registered(old state)
-  claim if look_up(old state, proposal) returns changes {
+pub fn record(
+  edit state: State,
+  environment: Environment,
+  proposal: Proposal,
+  expected: Expected,
+) -> Outcome {
+  spec is_as_expected = every service, versions in expected {
+    (old state).versions_in(environment, service) == versions
+  }
+
+  claim if is_as_expected {
+    succeeds == proposal.is_registered(old state)
+  } else {
+    succeeds and result is :not_as_expected(running) and state.runs(environment, running)
+  }
+
+  claim if is_as_expected and look_up(old state, proposal) returns changes {
     goal = changed((old state).running_in(environment), changes)
     succeeds and match result {
       :recorded(running) => is_satisfied(goal) and identical(running, goal)
       :refused(found) => not is_satisfied(goal) and are_the_breaks(found, goal, goal)
+      :not_as_expected(_) => false
     }
   }
 
@@ -67,7 +86,23 @@ pub fn record(edit state: State, environment: Environment, proposal: Proposal) -
   claim if succeeds and result is :recorded(running) { state.runs(environment, running) }
   claim if succeeds and result is :recorded(_) { state.is_safe(environment) }
 
-  after = changed(state.running_in(environment), look_up(state, proposal))
+  // The harm that `expected` is there to stop: a version that its manager didn't know of is taken
+  // off the record.
+  claim every service, known in expected {
+    if (old state).versions_in(environment, service) is some(ran) {
+      state.versions_in(environment, service) == ran
+        or (known is some(listed) and listed.includes(ran))
+    }
+  }
+
+  before = state.running_in(environment)
+  for service, versions in expected {
+    if state.running.get((environment.name, service)) != versions {
+      return :not_as_expected(before)
+    }
+  }
+
+  after = changed(before, look_up(state, proposal))
   breaks = fleet.breaks(after)
   if not breaks.is_empty() { return :refused(breaks) }
 
