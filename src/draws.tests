@@ -118,6 +118,30 @@ pub fn draw_steps(edit rng: Rng) -> List<Step> {
   steps
 }
 
+// Each service reads only its own messages, so no step waits for another.
+pub fn draw_self_readers(edit rng: Rng) -> Catalog {
+  var catalog = draw_catalog(edit rng)
+  for (service, _), edit declared in catalog {
+    declared.reads.retain(read => read.producer == service)
+  }
+
+  catalog
+}
+
+// Each service goes to a version and one or both of its patches, so most overlaps have over four.
+pub fn draw_crowded_steps(edit rng: Rng) -> List<Step> {
+  var steps = List<Step>()
+  for service in services {
+    version = versions[rng.below(3)]
+    var names: List<Text> = [patch_of(version), version]
+    if rng.below(4) != 0 { names.push(patch_of(version, 2)) }
+    steps.push(Step { service, version: :list(names) })
+  }
+
+  rng.shuffle(edit steps)
+  steps
+}
+
 // What a manager who saw `seen` expects of some of the services, whether or not they're to change.
 pub fn draw_expected(edit rng: Rng, seen: Running) -> List<Step> {
   var expected = List<Step>()
@@ -186,4 +210,24 @@ test "every verdict and every problem is drawn often" {
   }
 
   expect counts.size == 3 + 7 + 8 and counts.all((_, count) => count >= 10)
+}
+
+test "overlaps of over four versions are drawn often, both with breaks and without" {
+  var harmful = 0, harmless = 0, rng = random.new(1)
+  for _ in 0..50 {
+    catalog = draw_self_readers(edit rng)
+    running = model.after_steps(Running(), draw_crowded_steps(edit rng))
+    if not model.broken(catalog, running).is_empty() { continue }
+
+    steps = draw_crowded_steps(edit rng)
+    both = Set.of(running + model.after_steps(running, steps))
+    plan = model.rolling_plan(catalog, running, model.plan(catalog, running, Running(), steps))
+    for service in plan.at_once else [] {
+      if both.count(((name, _)) => name == service) <= 4 { continue }
+      would_break = (plan.overlap_breaks else []).any(broken => broken.consumer == service)
+      if would_break { harmful += 1 } else { harmless += 1 }
+    }
+  }
+
+  expect harmful >= 10 and harmless >= 10
 }

@@ -38,7 +38,7 @@ fn compare_plan(reply: Reply, expected: Plan) {
   expect sorted(plan.breaks) == sorted(expected.breaks)
   expect sorted(plan.conflicts) == sorted(expected.conflicts)
   expect sorted(plan.unused) == sorted(expected.unused)
-  expect plan.at_once == expected.at_once
+  expect plan.at_once == expected.at_once and plan.overlap_breaks == expected.overlap_breaks
 }
 
 fn compare_deployment(
@@ -141,6 +141,19 @@ test "plans, deployments and readers agree with a model that tries every order" 
     for field in draws.all_fields() {
       compare_readers(catalog, testing, "testing", field)
       compare_readers(catalog, production, "production", field)
+    }
+  })
+}
+
+test "rolling plans agree with the model when old and new are over four versions" (seed: u64) {
+  set_time_limit(5m)
+  with_server(() => {
+    var rng = random.new(seed), running = Running()
+    catalog = draws.draw_self_readers(edit rng)
+    register_all(catalog)
+    for _ in 0..6 {
+      steps = draws.draw_crowded_steps(edit rng)
+      try_release(catalog, edit running, Running(), "production", steps, is_rolling: true)
     }
   })
 }

@@ -56,6 +56,7 @@ pub data Plan {
   conflicts: List<Conflict> = [],
   unused: List<Field>,
   at_once: List<Text>? = none,
+  overlap_breaks: List<Broken>? = none,
 }
 
 pub Declared is Json
@@ -232,7 +233,7 @@ pub fn plan(catalog: Catalog, running: Running, elsewhere: Running, steps: [Step
 
 // Judges each overlap against all that would run at that moment.
 pub fn rolling_plan(catalog: Catalog, running: Running, plain: Plan) -> Plan {
-  var order = List<Step>(), at_once = List<Text>()
+  var order = List<Step>(), at_once = List<Text>(), overlap_breaks = List<Broken>()
   for step in plain.order {
     now = after_steps(running, order)
     before = versions_of(now, step.service)
@@ -241,16 +242,17 @@ pub fn rolling_plan(catalog: Catalog, running: Running, plain: Plan) -> Plan {
     stopped = before.filter(version => not after.has(version))
     if not started.is_empty() and not stopped.is_empty() {
       overlap = Step { service: step.service, version: written(before + started) }
-      if before.size + started.size <= 4
-          and broken(catalog, after_steps(now, [overlap])).is_empty() {
+      breaks = broken(catalog, after_steps(now, [overlap]))
+      if before.size + started.size <= 4 and breaks.is_empty() {
         order.push(overlap)
       } else {
         at_once.push(step.service)
+        overlap_breaks.append(breaks)
       }
     }
 
     order.push(step)
   }
 
-  Plan { ..plain, order, at_once }
+  Plan { ..plain, order, at_once, overlap_breaks }
 }
