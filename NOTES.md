@@ -1,10 +1,7 @@
 # Notes
 
 ## Open questions about the spec
-- What should a rolling plan offer for a service that reads its own messages, if its old and new versions
-  can't run together, as when it renames a field that only it reads? The ticket for rolling plans asks for
-  an overlap, but that step would break rule 3, and recording it would be refused. So for now the change
-  stays one step, `at_once` names it, and the verdict is still `safe`.
+None.
 
 ## Rules that must always hold
 1. After every recorded deployment, each running version of every consumer is satisfied by each running
@@ -23,9 +20,14 @@
 8. For each read in a newly registered contract, there's some way to send the field that would satisfy it.
 9. A rolling plan takes the services in the same order as the plain plan, and each service's last step is
    exactly what was proposed for it.
-10. A plan without `rolling` has no overlaps and no `at_once`. The rest of a reply is the same either way.
+10. A plan without `rolling` has no overlaps, `at_once` or `overlap_breaks`. The rest of a reply is the same
+    either way.
 11. A deployment is recorded only if what it expects runs at that moment, even when managers record at the
     same time.
+12. A service in `at_once` has no `overlap_breaks` exactly when its old and new versions would all be
+    satisfied side by side.
+13. A change whose old and new versions can't run together stays one step in a rolling plan, and `at_once`
+    names it. That doesn't stop the verdict from being `safe`, since the service can be stopped and started.
 
 ## Other rules
 - A new consumer is refused until what it reads is sent.

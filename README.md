@@ -78,14 +78,20 @@ on from the canary, and rolls both services back:
     api /environments/production/plan --json '{"changes": {"billing": "1", "orders": "1"}, "rolling": true}'
     # {"verdict":"safe","order":[{"service":"orders","version":["1","2"]},{"service":"orders","version":"1"},
     #  {"service":"billing","version":["1","2"]},{"service":"billing","version":"1"}],"breaks":[],
-    #  "conflicts":[],"unused":[{"producer":"orders","message":"OrderPlaced","field":"note"}],"at_once":[]}
+    #  "conflicts":[],"unused":[{"producer":"orders","message":"OrderPlaced","field":"note"}],"at_once":[],
+    #  "overlap_breaks":[]}
 
 A change that both starts a version and stops one becomes two steps. The first, the overlap, has all the
 versions that run and all that are proposed. The second has just those proposed. Any other change is one step.
 
 There's no overlap if it would have more than four versions, or if the service reads its own messages and
 one of those versions would break another. The change then stays one step, and `at_once` names the service,
-in the order of the steps. To see which fields would break, ask for a plan of the overlap's list.
+in the order of the steps. The verdict is still `safe`, since the service can be stopped and then started.
+
+For each service in `at_once`, in that order, `overlap_breaks` has the breaks there would be at that step if
+all of its running and proposed versions ran together, even if they're more than four. They're written and
+ordered as a refused deployment's are. If a service has none, its versions are just too many to record.
+Both lists are empty unless the verdict is `safe`, and a plain plan has neither.
 
 ## Following a plan
 
@@ -171,6 +177,7 @@ with such a read gets 400 `bad_request`, whose `field` names the first one, as i
 All of this is about what contracts declare, and what's recorded as running. A step counts as happening all
 at once, so a service's old and new versions are judged against each other only if a step lists them
 together. In a plain plan, or for a service in `at_once`, `safe` doesn't say that they can run side by side.
+For the latter, `overlap_breaks` does.
 
 **Proved for every route,** including any that's added later, and also checked on every save:
 
@@ -201,7 +208,11 @@ about just the environment that was asked about:
 - A rolling plan takes the services in the plain plan's order, and each one's last step is what was proposed
   for it. Every running version is satisfied after each step, including the overlaps.
 - A rolling plan's overlaps and `at_once` are exactly as described above, though the limit of four is only
-  tested. Its verdict, breaks, conflicts and unused fields are the plain plan's. A plain plan has no `at_once`.
+  tested. Its verdict, breaks, conflicts and unused fields are the plain plan's. A plain plan has no `at_once`
+  or `overlap_breaks`.
+- A service in `at_once` has no `overlap_breaks` exactly when its old and new versions would all be satisfied
+  side by side at that step. The list has each version and field that would break, and no other. Its order,
+  that nothing is repeated, and each `problem` and `producer_version` are only tested.
 - `no_safe_order` is the verdict only if no order of those changes is safe.
 - Each of the `conflicts` is a real break when `step` is taken before the other, and is listed once.
   None is missing among the steps that were found to wait for each other in a cycle. Finding those cycles
@@ -213,17 +224,18 @@ about just the environment that was asked about:
   and that no running or proposed version declares.
 
 **Where the proofs stop.** They cover working out an answer from the stored data (src/answers.stet,
-src/rolling.stet, src/proposals.stet and src/reports.stet). It's only tested that a contract is stored as
-it was sent, and that a route passes on the environment, changes, `expect` and `rolling` that it was given.
-The proofs trust the store to make one change at a time, and to keep it. They don't rule out a crash, or a
-request that runs out of time or memory.
+src/rolling.stet, src/overlap.stet, src/proposals.stet and src/reports.stet). It's only tested that a
+contract is stored as it was sent, and that a route passes on the environment, changes, `expect` and
+`rolling` that it was given. The proofs trust the store to make one change at a time, and to keep it. They
+don't rule out a crash, or a request that runs out of time or memory.
 
 **Only tested:**
 
 - Reading requests, the handlers that pass them on, statuses and JSON. The server is compared with a
   model that tries every order, on random registries with types, optional fields, choices, two messages
   and up to four versions at once. It checks plain and rolling plans, deployments, what runs, readers and
-  unused fields, in both environments, and deployments that expect what ran at an earlier moment.
+  unused fields, in both environments, and deployments that expect what ran at an earlier moment. It also
+  checks `overlap_breaks`, in order, where old and new come to over four versions.
 - Finding the cycles, by that model and on every way that four steps can wait for each other.
 - Registering a version again, on random contracts that are reordered or differ in one thing.
 - That a read gets 400 if no field could satisfy it, and otherwise 201, for every `handles` and `needs`

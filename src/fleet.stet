@@ -82,32 +82,16 @@ fn problem_with(need: Need, producer: Frozen<Contract>) -> Problem? {
   mismatch(shape, need)
 }
 
-// Whether each of a service's releases sends all that any of them reads from that same service.
-pub fn can_run_together(service: Name, releases: Releases) -> Bool {
-  claim result == every consumer in releases {
-    every need in consumer.contract.reads {
-      if need.producer == service { is_met(need, releases) }
-    }
-  }
-
-  for consumer in releases {
-    for need in consumer.contract.reads {
-      if need.producer != service { continue }
-      if releases.any(producer => problem_with(need, producer.contract) is not none) {
-        return false
-      }
-    }
-  }
-
-  true
-}
-
 // Why a need isn't met. The producer's version is given only if it runs several.
 pub data Cause { problem: Problem, producer_version: Name? = none }
 
 // Whether the cause is about the first of the producer's releases that fails the need.
 spec fn Cause.is_first(self, need: Need, producer: Releases?) -> Bool {
   releases = producer else return @problem is :producer_not_running and @producer_version is none
+  @is_first_among(need, releases)
+}
+
+spec fn Cause.is_first_among(self, need: Need, releases: [Release]) -> Bool {
   any at, release in releases {
     (every earlier in 0..at { is_met_by(need, releases[earlier].contract) })
       and not is_met_by(need, release.contract)
@@ -121,6 +105,13 @@ fn first_cause(need: Need, producers: Fleet) -> Cause? {
   claim if result is some(cause) { cause.is_first(need, producers.get(need.producer)) }
 
   releases = producers.get(need.producer) else return Cause { problem: :producer_not_running }
+  first_cause_among(need, releases)
+}
+
+fn first_cause_among(need: Need, releases: [Release]) -> Cause? {
+  claim (result is none) == every release in releases { is_met_by(need, release.contract) }
+  claim if result is some(cause) { cause.is_first_among(need, releases) }
+
   for release in releases {
     problem = problem_with(need, release.contract) else continue
     if releases.size == 1 { return Cause { problem } }
@@ -241,4 +232,37 @@ pub fn breaks(fleet: Fleet) -> List<Break> {
   claim result.is_empty() == is_satisfied(fleet)
 
   unmet_needs(fleet, fleet)
+}
+
+// The needs that a service's releases have of that same service, and that one of them doesn't meet.
+// There may be more releases than can be recorded as running.
+pub fn breaks_among(service: Name, releases: [Release]) -> List<Break> {
+  claim every each in result {
+    each.consumer == service
+      and each.producer() == service
+      and each.is_among(releases)
+      and each.cause.is_first_among(each.release.contract.reads[each.need_index], releases)
+  }
+
+  claim every release in releases {
+    every index, need in release.contract.reads {
+      if need.producer == service
+          and any other in releases { not is_met_by(need, other.contract) } {
+        any each in result {
+          identical(each.release, release) and each.need_index == index
+        }
+      }
+    }
+  }
+
+  var found = List<Break>()
+  for release in releases {
+    for need_index, need in release.contract.reads {
+      if need.producer != service { continue }
+      cause = first_cause_among(need, releases) else continue
+      found.push(Break { consumer: service, release, need_index, cause })
+    }
+  }
+
+  found
 }

@@ -91,9 +91,10 @@ pub data PlanReport is Json {
   breaks: List<BreakReport> = [],
   conflicts: List<ConflictReport> = [],
   unused: List<FieldId>,
-  // Only a rolling plan has this. It's the services that start a version and stop one in a single
-  // step.
+  // Only a rolling plan has these. They're the services that start a version and stop one in a
+  // single step, and what would break if their old and new versions ran together.
   at_once: List<Name>? = none,
+  overlap_breaks: List<BreakReport>? = none,
 }
 
 pub fn report_plan(plan: Plan, changes: Changes, take unused: List<FieldId>) -> PlanReport {
@@ -123,7 +124,7 @@ pub fn report_plan(plan: Plan, changes: Changes, take unused: List<FieldId>) -> 
 
 // Whether the report has all of the plan, and nothing else.
 pub spec fn PlanReport.tells(self, plan: Plan, changes: Changes) -> Bool {
-  @at_once is none and match plan {
+  @at_once is none and @overlap_breaks is none and match plan {
     :ordered(services) => @verdict is :safe
       and @breaks.is_empty()
       and @conflicts.is_empty()

@@ -1,9 +1,9 @@
 // Spells out a rolling release, in which a service's new versions start before its old ones stop.
 import ./answers { is_safe_after, versions_after }
 import ./contract { Name }
-import ./fleet { can_run_together }
+import ./overlap
 import ./proposals { Proposal }
-import ./reports { PlanReport, Step }
+import ./reports { BreakReport, PlanReport, Step }
 import ./state { Environment, State }
 import ./version_set { VersionSet }
 
@@ -11,9 +11,21 @@ pub fn plan_for(state: State, environment: Environment, proposal: Proposal) -> P
   claim succeeds == proposal.is_registered(state)
   claim if answers.plan_for(state, environment, proposal) returns usual {
     succeeds
-      and identical(result, PlanReport { ..usual, order: result.order, at_once: result.at_once })
+      and identical(result, PlanReport {
+        ..usual,
+        order: result.order,
+        at_once: result.at_once,
+        overlap_breaks: result.overlap_breaks,
+      })
       and result.at_once is some(named)
       and spells_out(state, environment, usual.order, result.order, named)
+  }
+
+  claim if answers.plan_for(state, environment, proposal) returns usual {
+    succeeds
+      and result.at_once is some(named)
+      and result.overlap_breaks is some(reports)
+      and are_overlap_breaks(reports, state, environment, usual.order, named)
   }
 
   // The services keep their order, and each ends with what was proposed for it.
@@ -33,25 +45,42 @@ pub fn plan_for(state: State, environment: Environment, proposal: Proposal) -> P
     is_safe_throughout(state, environment, result.order)
   }
 
+  // Or someone sees no breaks for a service in `at_once`, rolls it out, and one of its versions
+  // breaks. Nor is a harmless change given any.
+  claim if answers.plan_for(state, environment, proposal) returns usual {
+    succeeds
+      and result.at_once is some(named)
+      and result.overlap_breaks is some(reports)
+      and warn_exactly_when_unsafe(reports, state, environment, usual.order, named)
+  }
+
   plain = answers.plan_for(state, environment, proposal)
-  (order, at_once) = spell_out(state, environment, plain.order)
-  PlanReport { ..plain, order, at_once }
+  (order, at_once, overlap_breaks) = spell_out(state, environment, plain.order)
+  proof real_breaks_warn_exactly(overlap_breaks, state, environment, plain.order, at_once)
+  PlanReport { ..plain, order, at_once, overlap_breaks }
 }
 
-// Returns the steps with their overlaps, and the services that change at once.
-fn spell_out(state: State, environment: Environment, plain: [Step]) -> (List<Step>, List<Name>) {
+// Returns the steps with their overlaps, the services that change at once, and what would break if
+// those had overlaps.
+fn spell_out(
+  state: State,
+  environment: Environment,
+  plain: [Step],
+) -> (List<Step>, List<Name>, List<BreakReport>) {
   proved require plain.all_distinct(step => step.service)
 
   claim spells_out(state, environment, plain, result.0, result.1)
+  claim are_overlap_breaks(result.2, state, environment, plain, result.1)
   claim services_of(result.0).deduped() == services_of(plain)
   claim ends_alike(state, environment, result.0, plain)
   claim if is_safe_throughout(state, environment, plain) {
     is_safe_throughout(state, environment, result.0)
   }
 
-  var order = List<Step>(), at_once = List<Name>()
+  var order = List<Step>(), at_once = List<Name>(), overlap_breaks = List<BreakReport>()
   for at, step in plain {
     invariant spells_out(state, environment, plain[..at], order, at_once)
+    invariant are_overlap_breaks(overlap_breaks, state, environment, plain[..at], at_once)
     invariant services_of(order).deduped() == services_of(plain[..at])
     invariant ends_alike(state, environment, order, plain[..at])
     invariant if is_safe_throughout(state, environment, plain) {
@@ -69,41 +98,55 @@ fn spell_out(state: State, environment: Environment, plain: [Step]) -> (List<Ste
           overlap_is_safe(state, environment, step, versions, plain[..at], order, plain[..at + 1])
         }
       }
-      :at_once => at_once.push(step.service)
+      :at_once(breaks) => {
+        at_once.push(step.service)
+        overlap_breaks.append(breaks)
+      }
     }
 
     order.push(step)
     proof same_end_is_as_safe(state, environment, order, plain[..at + 1])
   }
 
-  (order, at_once)
+  (order, at_once, overlap_breaks)
 }
 
 // How a step of a plain plan is taken.
 type Rollout =
-  | simple               // It doesn't both start a version and stop one.
-  | overlap(VersionSet)  // These versions run first.
-  | at_once              // Its old and new versions can't run side by side.
+  | simple                      // It doesn't both start a version and stop one.
+  | overlap(VersionSet)         // These versions run first.
+  | at_once(List<BreakReport>)  // The versions are too many to overlap, or would have these breaks.
 
 fn rollout_of(state: State, environment: Environment, step: Step) -> Rollout {
   claim match result {
     :simple => not starts_and_stops(state, environment, step)
     :overlap(both) =>
       starts_and_stops(state, environment, step) and is_overlap(state, environment, step, both)
-    :at_once =>
+    :at_once(_) =>
       starts_and_stops(state, environment, step) and not has_overlap(state, environment, step)
+  }
+
+  claim if result is :at_once(breaks) {
+    versions = old_and_new(state, environment, step)
+    (every report in breaks { overlap.is_real(report, state, step.service, versions) })
+      and overlap.names_every_field(breaks, state, step.service, versions)
   }
 
   running = state.running.get((environment.name, step.service)) else return :simple
   proposed = step.version else return :simple
   if running.includes(proposed) or proposed.includes(running) { return :simple }
 
-  both = running.union(proposed) else return :at_once
-  releases = state.releases(step.service, both) else panic("a plan's versions are registered")
-
   // In a safe order, the other services suit both the old versions and the new. But if this one
   // reads its own messages, the overlap is the first time that its old and new versions meet.
-  if can_run_together(step.service, releases) { :overlap(both) } else { :at_once }
+  breaks = overlap.breaks(state, step.service, running.names + proposed.names)
+  prove every both: VersionSet {
+    if is_overlap(state, environment, step, both) { breaks.is_empty() }
+  } by {
+    overlap_has_no_breaks(state, environment, step, both)
+  }
+
+  both = running.union(proposed) else return :at_once(breaks)
+  if breaks.is_empty() { :overlap(both) } else { :at_once(breaks) }
 }
 
 spec fn starts_and_stops(state: State, environment: Environment, step: Step) -> Bool {
@@ -147,15 +190,82 @@ spec fn spells_out(
   if not starts_and_stops(state, environment, step) {
     spells_out(state, environment, rest, earlier, at_once)
   } else if has_overlap(state, environment, step) {
-    earlier.last() is some(overlap)
-      and overlap.service == step.service
-      and overlap.version is some(both)
+    earlier.last() is some(previous)
+      and previous.service == step.service
+      and previous.version is some(both)
       and is_overlap(state, environment, step, both)
       and spells_out(state, environment, rest, earlier[..earlier.size - 1], at_once)
   } else {
     at_once.last() is some(service)
       and service == step.service
       and spells_out(state, environment, rest, earlier, at_once[..at_once.size - 1])
+  }
+}
+
+spec fn old_and_new(state: State, environment: Environment, step: Step) -> [Name] {
+  running = state.versions_in(environment, step.service) else return []
+  proposed = step.version else return []
+  running.names + proposed.names
+}
+
+// Whether `reports` have each field that the old and new versions of a service in `at_once` would
+// break for each other, and nothing else.
+spec fn are_overlap_breaks(
+  reports: [BreakReport],
+  state: State,
+  environment: Environment,
+  plain: [Step],
+  at_once: [Name],
+) -> Bool {
+  (every report in reports {
+    at_once.has(report.consumer) and any step in plain {
+      overlap.is_real(report, state, step.service, old_and_new(state, environment, step))
+    }
+  })
+    and every service in at_once {
+      any step in plain {
+        step.service == service
+          and starts_and_stops(state, environment, step)
+          and overlap.names_every_field(
+            reports,
+            state,
+            service,
+            old_and_new(state, environment, step),
+          )
+      }
+    }
+}
+
+spec fn warn_exactly_when_unsafe(
+  reports: [BreakReport],
+  state: State,
+  environment: Environment,
+  plain: [Step],
+  at_once: [Name],
+) -> Bool {
+  every at, step in plain {
+    if at_once.has(step.service) {
+      (every report in reports { report.consumer != step.service })
+        == is_safe_side_by_side(state, environment, plain[..at], step)
+    }
+  }
+}
+
+// Whether the step's old and new versions would get all that they read, from each other and from
+// the other services, if they ran together once the steps in `done` were taken.
+spec fn is_safe_side_by_side(
+  state: State,
+  environment: Environment,
+  done: [Step],
+  step: Step,
+) -> Bool {
+  versions = old_and_new(state, environment, step)
+  overlap.suit_each_other(state, step.service, versions) and every version in versions {
+    state.contracts.row((step.service, version)) is some(consumer)
+      and every need in consumer.reads {
+        need.producer == step.service
+          or state.meets(need, versions_after(state, environment, done, need.producer))
+      }
   }
 }
 
@@ -199,8 +309,75 @@ proof fn overlap_is_safe(
   claim is_safe_after(state, environment, during)
 }
 
+proof fn overlap_has_no_breaks(
+  state: State,
+  environment: Environment,
+  step: Step,
+  both: VersionSet,
+) {
+  spec versions = old_and_new(state, environment, step)
+  claim if is_overlap(state, environment, step, both) {
+    overlap.suit_each_other(state, step.service, versions)
+  }
+
+  if is_overlap(state, environment, step, both) {
+    prove every version in versions { both.names.has(version) }
+  }
+}
+
 proof fn same_end_is_as_safe(state: State, environment: Environment, one: [Step], other: [Step]) {
   require ends_alike(state, environment, one, other)
 
   claim is_safe_after(state, environment, one) == is_safe_after(state, environment, other)
+}
+
+proof fn real_breaks_warn_exactly(
+  reports: [BreakReport],
+  state: State,
+  environment: Environment,
+  plain: [Step],
+  at_once: [Name],
+) {
+  require plain.all_distinct(step => step.service)
+  require plain.is_empty() or is_safe_throughout(state, environment, plain)
+  require are_overlap_breaks(reports, state, environment, plain, at_once)
+
+  claim warn_exactly_when_unsafe(reports, state, environment, plain, at_once)
+
+  prove every step in plain {
+    if at_once.has(step.service) {
+      (every report in reports { report.consumer != step.service })
+        == overlap.suit_each_other(state, step.service, old_and_new(state, environment, step))
+    }
+  }
+
+  prove every at, step in plain {
+    is_safe_side_by_side(state, environment, plain[..at], step)
+      == overlap.suit_each_other(state, step.service, old_and_new(state, environment, step))
+  } by {
+    others_suit_old_and_new(state, environment, step, plain[..at], plain[..at + 1])
+  }
+}
+
+// The old versions run with the other services before the step, and the new ones after it.
+proof fn others_suit_old_and_new(
+  state: State,
+  environment: Environment,
+  step: Step,
+  before: [Step],
+  after: [Step],
+) {
+  require is_safe_after(state, environment, before), is_safe_after(state, environment, after)
+  require every service: Name {
+    was = versions_after(state, environment, before, service)
+    next = versions_after(state, environment, after, service)
+    if service == step.service {
+      was == state.versions_in(environment, service) and next == step.version
+    } else {
+      next == was
+    }
+  }
+
+  claim is_safe_side_by_side(state, environment, before, step)
+    == overlap.suit_each_other(state, step.service, old_and_new(state, environment, step))
 }

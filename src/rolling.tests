@@ -26,7 +26,7 @@ fn rollout(running: Str, proposed: Str) -> Text {
   match rollout_of(state, :production, step) {
     :simple => "simple"
     :overlap(both) => json.encode(both)
-    :at_once => "at once"
+    :at_once(_) => "at once"
   }
 }
 

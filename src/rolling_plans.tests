@@ -57,7 +57,8 @@ test "a change that starts a version and stops one has an overlap first, and rec
         + `{"service":"billing","version":["1","2"]},{"service":"billing","version":"2"},`
         + `{"service":"orders","version":["1","2"]},{"service":"orders","version":"2"}],`
         + `"breaks":[],"conflicts":[],`
-        + `"unused":[{"producer":"orders","message":"OrderPlaced","field":"email"}],"at_once":[]}`
+        + `"unused":[{"producer":"orders","message":"OrderPlaced","field":"email"}],`
+        + `"at_once":[],"overlap_breaks":[]}`
     expect running() == `{"billing":"1","orders":"1"}`
   })
 }
@@ -82,7 +83,7 @@ test "only adding versions, stopping a service or proposing what runs is one ste
   })
 }
 
-test "a rolling plan that isn't safe is the plain plan, with an empty at_once" {
+test "a rolling plan that isn't safe is the plain plan, with empty at_once and overlap_breaks" {
   with_shop(() => {
     blocked = ask_rolling_plan(`"orders":"2"`)
     expect blocked.text_at("verdict") == "breaks_consumers"
@@ -96,7 +97,8 @@ test "a rolling plan that isn't safe is the plain plan, with an empty at_once" {
     for changes in [`"orders":"2"`, `"orders":"2","billing":"3"`] {
       plan = ask_rolling_plan(changes)
       expect plan.json_at("order") == "[]"
-      expect plan.body == ask_plan(changes).body.trim_suffix("}") + `,"at_once":[]}`
+      expect plan.body
+        == ask_plan(changes).body.trim_suffix("}") + `,"at_once":[],"overlap_breaks":[]}`
     }
   })
 }

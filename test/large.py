@@ -132,11 +132,26 @@ def roll_services_that_read_all_their_own_fields():
 
     # Four other versions of each still run.
     rolling = proposal(own[1:]) | {"rolling": True}
-    assert call("POST", f"{PRODUCTION}/plan", rolling)["at_once"] == NAMES[::-1]
+    plan = call("POST", f"{PRODUCTION}/plan", rolling)
+    assert plan["at_once"] == NAMES[::-1] and plan["overlap_breaks"] == []
 
     call("POST", f"{PRODUCTION}/deployments", proposal(own[:3]))
     steps = [{"service": name, "version": versions} for name in NAMES[::-1] for versions in [own, own[1:]]]
     assert call("POST", f"{PRODUCTION}/plan", rolling)["order"] == steps
+
+
+def break_every_read_of_eight_versions():
+    old, new = ([f"{name}-{n}" for n in range(4)] for name in ["own", "own-renamed"])
+    for name in NAMES:
+        for version in new:
+            call("PUT", f"/services/{name}/versions/{version}", contract("new", "new", [name]), 201)
+
+    call("POST", f"{PRODUCTION}/deployments", proposal(old))
+    breaks = call("POST", f"{PRODUCTION}/plan", proposal(new) | {"rolling": True})["overlap_breaks"]
+    assert len(breaks) == 8 * SERVICES * FIELDS
+    assert [(each["consumer"], each["version"]) for each in breaks[::FIELDS]] == [
+        (name, version) for name in NAMES[::-1] for version in old + new
+    ]
 
 
 server = start()
@@ -150,6 +165,7 @@ try:
     list_unused_fields_with_both_environments_full()
     run_four_versions_of_each_service()
     roll_services_that_read_all_their_own_fields()
+    break_every_read_of_eight_versions()
     server.terminate()
     assert server.wait(30) == 0
 finally:

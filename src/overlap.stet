@@ -1,0 +1,86 @@
+// What would break if some versions of one service all ran together, however many there are.
+import ./contract { Name, Need }
+import ./fleet { Release, breaks_among, is_met_by }
+import ./reports { BreakReport, report_breaks }
+import ./state { State }
+
+// Judges only what the versions read from their own service. They may be listed in any order, and
+// more than once.
+pub fn breaks(state: State, service: Name, versions: [Name]) -> List<BreakReport> {
+  claim every report in result { is_real(report, state, service, versions) }
+  claim names_every_field(result, state, service, versions)
+  claim result.is_empty() == suit_each_other(state, service, versions)
+
+  report_breaks(breaks_among(service, releases_of(state, service, versions)))
+}
+
+fn releases_of(state: State, service: Name, versions: [Name]) -> List<Release> {
+  claim every release in result {
+    versions.has(release.version)
+      and identical(state.contracts.row((service, release.version)), some(release.contract))
+  }
+
+  claim every version in versions {
+    any release in result { release.version == version }
+  }
+
+  var names = versions.sorted()
+  names.dedup()
+  names.map(version => {
+    contract =
+      state.contracts.get((service, version)) else panic("a plan's versions are registered")
+    Release { version, contract }
+  })
+}
+
+// Whether each of the versions sends all that any of them reads from their service.
+pub spec fn suit_each_other(state: State, service: Name, versions: [Name]) -> Bool {
+  every version in versions {
+    state.contracts.row((service, version)) is some(consumer) and every need in consumer.reads {
+      if need.producer == service { all_meet(state, versions, need) }
+    }
+  }
+}
+
+spec fn all_meet(state: State, versions: [Name], need: Need) -> Bool {
+  every version in versions {
+    state.contracts.row((need.producer, version)) is some(sender) and is_met_by(need, sender)
+  }
+}
+
+// Whether one of the versions reads the report's field from its own service, and the version that's
+// blamed is one of them that fails the read.
+pub spec fn is_real(report: BreakReport, state: State, service: Name, versions: [Name]) -> Bool {
+  any version in versions {
+    state.contracts.row((service, version)) is some(consumer) and any need in consumer.reads {
+      need.producer == service and is_about(report, version, need) and any blamed in versions {
+        (report.producer_version is none or report.producer_version == blamed)
+          and state.contracts.row((service, blamed)) is some(sender)
+          and not is_met_by(need, sender)
+      }
+    }
+  }
+}
+
+pub spec fn names_every_field(
+  reports: [BreakReport],
+  state: State,
+  service: Name,
+  versions: [Name],
+) -> Bool {
+  every version in versions {
+    state.contracts.row((service, version)) is some(consumer) and every need in consumer.reads {
+      if need.producer == service and not all_meet(state, versions, need) {
+        any report in reports { is_about(report, version, need) }
+      }
+    }
+  }
+}
+
+spec fn is_about(report: BreakReport, version: Name, need: Need) -> Bool {
+  report.consumer == need.producer
+    and report.version == version
+    and report.producer == need.producer
+    and report.message == need.message
+    and report.field == need.field
+}
