@@ -28,6 +28,7 @@ None.
     satisfied side by side.
 13. A change whose old and new versions can't run together stays one step in a rolling plan, and `at_once`
     names it. That doesn't stop the verdict from being `safe`, since the service can be stopped and started.
+14. No token is both an engineer's and a manager's. The message that refuses one never shows the token.
 
 ## Other rules
 - A new consumer is refused until what it reads is sent.

@@ -10,6 +10,8 @@ fields that nobody reads.
     ENGINEER_TOKENS=eve:eve-token-0123456789 MANAGER_TOKENS=max:[REDACTED] tmp/main
 
 Each variable is a list of `name:token` pairs, separated by commas. Choose your own random tokens.
+If a token is repeated, in one list or across the two, the server exits with 2 before it touches any data.
+One name may have a different token in each list.
 `HOST` (127.0.0.1), `PORT` (8080) and `DATA` (the folder `data`) are optional.
 
 Data from a build that recorded one version of each service is upgraded as it opens. To go back to such
@@ -242,7 +244,7 @@ don't rule out a crash, or a request that runs out of time or memory.
   of up to three values. And that a saved store which holds such a read still opens.
 - By examples: which other contracts are refused, listing and removing versions, that only a manager
   removes one, which lists of versions and values of `expect` and `rolling` get 400, the wording of a
-  `detail`, and which token has which role.
+  `detail`, which token has which role, and that the server won't start with a token in both lists.
 - That a store which was saved with one version of each service opens with the same versions running.
 - By simulation: requests that race, including twenty deployments that expect the same, and that an
   acknowledged deployment outlasts crashes and disk faults.

@@ -11,10 +11,13 @@ pub const manager_role = 1
 pub type Tokens { engineers: config.Tokens, managers: config.Tokens }
 
 pub fn Tokens.from_env() -> Tokens {
-  Tokens {
-    engineers: config.tokens_from_env("ENGINEER_TOKENS"),
-    managers: config.tokens_from_env("MANAGER_TOKENS"),
+  engineers = config.tokens_from_env("ENGINEER_TOKENS")
+  managers = config.tokens_from_env("MANAGER_TOKENS")
+  if engineers.overlaps(managers) {
+    fail config.invalid("ENGINEER_TOKENS", "it can't have a token that's also in MANAGER_TOKENS")
   }
+
+  Tokens { engineers, managers }
 }
 
 pub fn Tokens.sign_in(self, request: http.SignInRequest) -> auth.SignIn<Text> {

@@ -8,8 +8,11 @@ with scenarios
 const token = "one-token-0123456789"
 const other_token = "other-token-0123456789"
 
+// A scene makes the usual data folder itself.
+const new_folder = "DATA=registry"
+
 fn has_data_folder() -> Bool {
-  scenarios.main_host().edit_disk(disk => disk.is_folder("data"))
+  scenarios.main_host().edit_disk(disk => disk.is_folder("registry"))
 }
 
 test "the server doesn't start with a token that's both an engineer's and a manager's" {
@@ -20,7 +23,7 @@ test "the server doesn't start with a token that's both an engineer's and a mana
     ("\{\"{token}\":\"eve\"}", "max:{token}"),
   )
   (first, second) = ("ENGINEER_TOKENS={engineers}", "MANAGER_TOKENS={managers}")
-  scenarios.run(main.main, autostart: false, settings: [first, second], () => {
+  scenarios.run(main.main, autostart: false, settings: [first, second, new_folder], () => {
     process = scenarios.start_command("")
     expect process.wait_for_exit(10s) == 2
     said = process.stdout() + process.stderr()
@@ -32,7 +35,7 @@ test "the server doesn't start with a token that's both an engineer's and a mana
 
 test "one name may have a different token in each list" {
   (first, second) = ("ENGINEER_TOKENS=eve:{token}", "MANAGER_TOKENS=eve:{other_token}")
-  scenarios.run(main.main, settings: [first, second], () => {
+  scenarios.run(main.main, settings: [first, second, new_folder], () => {
     expect has_data_folder()
     for (given, status) in [(token, 403), (other_token, 200)] {
       eve = as_user("eve").with_header("authorization", "Bearer {given}")
