@@ -84,6 +84,12 @@ pub Contract is Json
 pub Shape is Json
 pub Need is Json
 
+// The most that a request to register a contract may hold.
+pub const max_contract_bytes = 256 << 10
+
+// A contract is shown with its defaults written out, so that may take more than was sent.
+pub fn Contract.can_be_sent_as_shown(self) -> Bool { json.encode(self).size <= max_contract_bytes }
+
 // Unlike `==`, this ignores the order of the reads, which means nothing.
 pub fn Contract.declares_the_same(self, other: Contract) -> Bool {
   @sends == other.sends and by_field(@reads) == by_field(other.reads)

@@ -1,5 +1,9 @@
 // How large a contract may be, as it's sent and as it's shown.
+import json
+import random { Rng }
 import server/scenarios { Reply }
+import ./draws
+import ./model { Declared, Sent }
 import ./scenes { engineer, manager, register, with_server }
 
 with scenarios
@@ -53,6 +57,76 @@ test "a contract may be sent in 320 KiB, and any other body in 256 KiB" {
       for size in [other_limit + 1, 300_000] {
         expect_too_large(manager().post(path, scenes.proposal("").pad_end(size)))
       }
+    }
+  })
+}
+
+// JSON writes these in one to six bytes each.
+const odd_characters = [
+  "x",
+  "/",
+  "<",
+  "\u{7f}",
+  "\"",
+  "\\",
+  "\n",
+  "\u{8}",
+  "é",
+  "\u{2028}",
+  "😀",
+  "\u{1}",
+]
+
+// Adds a field whose choices bring the contract to just this size, with its defaults written out.
+fn grown_to(edit rng: Rng, take declared: Declared, size: Int) -> Declared {
+  var choices: List<Text> = ["", "last"]
+  padding = Sent { type: "string", choices }
+  declared.sends["Padding"] = Map.of_pairs([("padding", padding)])
+  var room = size - json.encode(declared).size
+  while room > 190 {
+    character = odd_characters[rng.below(odd_characters.size)]
+    choice = "{choices.size}:" + character.repeat(1 + rng.below(30))
+    room -= json.encode(choice).size + 1
+    choices.push(choice)
+  }
+
+  choices[1] += "x".repeat(room)
+  declared.sends["Padding"]["padding"] = Sent { ..padding, choices }
+  declared
+}
+
+test "a contract is accepted exactly when it would be shown in 320 KiB, and then again as shown" (
+  seed: u64,
+) {
+  set_time_limit(5m)
+  with_server(() => {
+    var rng = random.new(seed)
+    declared = draws.draw_catalog(edit rng)[("a", "1")]
+    edge = if rng.below(4) == 0 { other_limit } else { contract_limit }
+    for size in [edge - rng.below(2), edge + 1] {
+      written_out = json.encode(grown_to(edit rng, declared, size))
+      reply = register("a", "{size}", written_out.replace(`,"optional":false`, ""))
+      shown = show("{size}")
+      if size > contract_limit {
+        expect_too_large(reply)
+        expect shown.status() == 404
+      } else {
+        expect reply.status() == 201 and shown.body == written_out and shown.body.size == size
+        expect register("a", "{size}", shown.body).status() == 200
+      }
+    }
+  })
+}
+
+test "a contract of 256 KiB is accepted, with the most defaults and whatever its characters" {
+  with_server(() => {
+    for at, character in odd_characters {
+      escaped = json.encode(character).trim_prefix(`"`).trim_suffix(`"`)
+      narrow = wide_contract(5)
+      count = (other_limit - narrow.size) / (2_000 * escaped.size)
+      contract = narrow.replace(`"f0`, `"` + escaped.repeat(count) + "f0")
+      padding = " ".repeat(other_limit - contract.size)
+      expect register("a", "{at}", contract + padding).status() == 201
     }
   })
 }

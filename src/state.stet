@@ -148,6 +148,13 @@ pub State is saved_state.Stored {
     kept_registered = tx.keeps_rule("a running version is never removed", are_kept)
     proved require kept_registered
 
+    can_be_sent_back = contracts.all_changes(before.contracts, (_, _, now) => {
+      added = now else return true
+      added.can_be_sent_as_shown()
+    })
+
+    tx.guard_rule("a new contract can be sent back as it's shown", can_be_sent_back)
+
     for environment in Environment.all {
       is_untouched =
         running.all_changes(before.running, ((name, _), _, _) => name != environment.name)

@@ -30,6 +30,14 @@ test "a registered contract never changes" {
     == "a registered contract never changes"
 }
 
+test "a new contract can be sent back as it's shown" {
+  names = List.filled_by(1_000, at => "{at}".pad_end(200, 'x'))
+  paths = names.map(name => "orders.{name}")
+  large = contract_of(sends: names.map(name => name[..]), reads: paths.map(path => path[..]))
+  expect broken_rule(state => state.contracts.put(("orders", "3"), Frozen.of(large)))
+    == "a new contract can be sent back as it's shown"
+}
+
 test "every running consumer is satisfied" {
   rule = "every running consumer is satisfied"
   expect broken_rule(state => state.running.put(("production", "orders"), VersionSet.only("2")))

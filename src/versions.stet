@@ -4,12 +4,15 @@ import json { Json }
 import server/http { Request, Response, SignedIn, Staff }
 import server/verbs { Verbs }
 import ./compatibility { can_be_met }
-import ./contract { Contract, Name }
+import ./contract { Contract, Name, max_contract_bytes }
 import ./state { database }
 
 pub fn add_routes(edit router: http.Router<Text>) {
-  // allow(mass-assignment): the whole contract is its sender's to declare.
-  router.write("PUT /services/:service/versions/:version", register)
+  router.with(http.Options { max_body: max_contract_bytes }, contracts => {
+    // allow(mass-assignment): the whole contract is its sender's to declare.
+    contracts.write("PUT /services/:service/versions/:version", register)
+  })
+
   router.write("DELETE /services/:service/versions/:version", remove)
   router.read("GET /services/:service/versions/:version", show)
   router.read("GET /versions", list)
