@@ -29,6 +29,7 @@ None.
 13. A change whose old and new versions can't run together stays one step in a rolling plan, and `at_once`
     names it. That doesn't stop the verdict from being `safe`, since the service can be stopped and started.
 14. No token is both an engineer's and a manager's. The message that refuses one never shows the token.
+15. Every registered contract is accepted again as it's shown, unless it has a read that no field could satisfy.
 
 ## Other rules
 - A new consumer is refused until what it reads is sent.
@@ -58,6 +59,8 @@ None.
 - A recorded deployment is judged only by where it ends, so changes with no safe order can be recorded together.
 - Any engineer may register any service, and read everything. Token holders are trusted, and have no quota.
 - Two contracts are the same if they differ only in order, or in whether a default is written out.
+- A contract that's sent in 256 KiB is never too large to show. One that is too large gets 413, even if it
+  has a read that no field could satisfy, or its version is taken.
 - Each read is judged alone at registration. So a contract that could never run is still registered, as
   when it reads both `buyer` and `buyer.email`, or a field of its own that it doesn't send. A plan names
   the field.

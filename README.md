@@ -124,7 +124,7 @@ so a deployment without it can take another manager's canary off the record.
 ## Routes
 
 `:env` is `testing` or `production`. Every route but `GET /healthz` needs a bearer token. In a query,
-write a name's `+` as `%2B`.
+write a name's `+` as `%2B`. A body may be up to 256 KiB, or 320 KiB for a contract, or else it gets 413.
 
 | Route | What it does |
 |-|-|
@@ -153,9 +153,12 @@ Each service's change is one step, unless the plan is rolling. A plan's `verdict
 
 ## Contracts
 
-A contract has `sends`, `reads` or both, with up to 1,000 fields in each, in at most 256 KiB. A field's
-`type` is `string`, `integer`, `number`, `boolean` or `object` (whose contents aren't described). Name
-nested fields by their paths, such as `items[].price`, and don't list their parents too.
+A contract has `sends`, `reads` or both, with up to 1,000 fields in each. A field's `type` is `string`,
+`integer`, `number`, `boolean` or `object` (whose contents aren't described). Name nested fields by their
+paths, such as `items[].price`, and don't list their parents too.
+
+A contract may be up to 320 KiB, both as it's sent and as it would be shown, with its defaults written out.
+Over either, it gets 413 `too_large`. So what's shown can be sent to another registry.
 
 Any instance may receive any instance's message. So each running version of a consumer has to be satisfied
 by each running version of the producer, even if they're the same service. For each field that it reads:
@@ -191,6 +194,8 @@ For the latter, `overlap_breaks` does.
 
 **Proved for every route,** with no check as it saves: each read in a new contract could be satisfied by
 some producer. That's about each read alone, so the contract as a whole may still be unable to run.
+
+**Checked on every save,** but not proved: a new contract would be shown in at most 320 KiB.
 
 **Proved of each answer.** The unused fields count the consumers in both environments. Everything else is
 about just the environment that was asked about:
@@ -240,6 +245,8 @@ don't rule out a crash, or a request that runs out of time or memory.
   checks `overlap_breaks`, in order, where old and new come to over four versions.
 - Finding the cycles, by that model and on every way that four steps can wait for each other.
 - Registering a version again, on random contracts that are reordered or differ in one thing.
+- That a contract is accepted again as it's shown, on random ones at the limit, with every kind of escape.
+  The limits on a body are tested by examples.
 - That a read gets 400 if no field could satisfy it, and otherwise 201, for every `handles` and `needs`
   of up to three values. And that a saved store which holds such a read still opens.
 - By examples: which other contracts are refused, listing and removing versions, that only a manager

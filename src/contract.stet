@@ -84,8 +84,8 @@ pub Contract is Json
 pub Shape is Json
 pub Need is Json
 
-// The most that a request to register a contract may hold.
-pub const max_contract_bytes = 256 << 10
+// The limit on a contract's JSON, both as it's sent and as it's shown.
+pub const max_contract_bytes = 320 << 10
 
 // A contract is shown with its defaults written out, so that may take more than was sent.
 pub fn Contract.can_be_sent_as_shown(self) -> Bool { json.encode(self).size <= max_contract_bytes }

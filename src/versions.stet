@@ -18,8 +18,24 @@ pub fn add_routes(edit router: http.Router<Text>) {
   router.read("GET /versions", list)
 }
 
-// Sending the same contract again succeeds, so that a build can be rerun.
 fn register(
+  caller: SignedIn<Text>,
+  request: Request,
+  service: Name,
+  version: Name,
+  contract: Contract,
+) -> Response {
+  if not contract.can_be_sent_as_shown() {
+    fail error.new(413, "With its defaults written out, that's too large.", code: "too_large")
+  }
+
+  save(caller, request, service, version, contract)
+}
+
+// Sending the same contract again succeeds, so that a build can be rerun. This is apart from
+// `register` because `State.rules` can't be proved of a write whose function also encodes JSON
+// first.
+fn save(
   caller: SignedIn<Text>,
   request: Request,
   service: Name,
