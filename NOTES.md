@@ -35,7 +35,7 @@ None.
 - A new consumer is refused until what it reads is sent.
 - There's no override for a release that breaks a consumer. A manager can record the consumer as stopped.
 - Up to four versions of a service run in an environment, and queued messages aren't counted.
-- A step replaces all of a service's versions at once. Old and new are judged side by side only if they're
+- A step replaces all of a service's versions at once. Old and new block each other only if they're
   listed together, so a service may rename a field that only it reads, but not in a canary.
 - A consumer may declare `handles`, `needs` or both.
 - A plan's unused fields are unused both before and after it.

@@ -182,7 +182,7 @@ with such a read gets 400 `bad_request`, whose `field` names the first one, as i
 All of this is about what contracts declare, and what's recorded as running. A step counts as happening all
 at once, so a service's old and new versions are judged against each other only if a step lists them
 together. In a plain plan, or for a service in `at_once`, `safe` doesn't say that they can run side by side.
-For the latter, `overlap_breaks` does.
+For a service in `at_once`, look at `overlap_breaks`.
 
 **Proved for every route,** including any that's added later, and also checked on every save:
 
@@ -258,6 +258,6 @@ don't rule out a crash, or a request that runs out of time or memory.
 - Size. The largest run, slow/largest.sh, has 500 services in each environment that each send and read
   1,000 fields. With one version of each, its slowest reply took 2 to 4 s, on a noisy machine. Four versions
   of each are 16 times as many pairs to judge. A deployment then took 2 to 4 s, and the slowest reply, with
-  4 million conflicts, took 11 to 21 s. A rolling plan with an overlap of four for each service took 2 s.
-  The run's largest process had about 8 GB at its peak. A plan's time also grows with the square of its
-  steps: about 0.1 s for 2,000, and 6 s for 19,000.
+  4 million conflicts, took 11 to 21 s. A rolling plan with an overlap of four for each service took 2 to 3 s,
+  and one with 4 million `overlap_breaks` took 10 s. The run's largest process had about 8 GB at its peak.
+  A plan's time also grows with the square of its steps: about 0.1 s for 2,000, and 6 s for 19,000.

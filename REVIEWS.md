@@ -1,5 +1,7 @@
 # Reviews
 
+Gaps 1, 2, 7, 8 and 10 below have since been closed, by rules 11 to 15 in NOTES.md.
+
 ## 2027-01-07, at 1b55e67
 
 **No bug was found.**
