@@ -344,13 +344,6 @@ proof fn real_breaks_warn_exactly(
 
   claim warn_exactly_when_unsafe(reports, state, environment, plain, at_once)
 
-  prove every step in plain {
-    if at_once.has(step.service) {
-      (every report in reports { report.consumer != step.service })
-        == overlap.suit_each_other(state, step.service, old_and_new(state, environment, step))
-    }
-  }
-
   prove every at, step in plain {
     is_safe_side_by_side(state, environment, plain[..at], step)
       == overlap.suit_each_other(state, step.service, old_and_new(state, environment, step))
