@@ -80,10 +80,10 @@ test "expect has the form of changes, and a plan doesn't take it" {
   })
 }
 
-test "of twenty deployments at once that expect the same, just one is recorded" {
+fn race_expecting_the_same(count: Size) {
   with_canary(() => {
     expect deploy(`"billing":["1","2","3"]`).status() == 200
-    rivals = List.filled_by(20, at => "\"billing\":\"{1 + at % 2}\"")
+    rivals = List.filled_by(count, at => "\"billing\":\"{1 + at % 2}\"")
     replies = simulate(
       only: [],
       () => tasks.map(rivals, changes => deploy_expecting(changes, `{"billing":["1","2","3"]}`)),
@@ -94,4 +94,13 @@ test "of twenty deployments at once that expect the same, just one is recorded" 
       if at != winner { expect_mismatch(reply, running()) }
     }
   })
+}
+
+test "of twenty deployments at once that expect the same, just one is recorded" {
+  race_expecting_the_same(20)
+}
+
+// This race is short, so it's tried in many more orders.
+test "of two deployments at once that expect the same, just one is recorded" {
+  race_expecting_the_same(2)
 }
