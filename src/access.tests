@@ -1,7 +1,7 @@
 // Which tokens the server starts with, and the role that each gets.
 import server/scenarios { as_user }
 import ./main
-import ./scenes { proposal }
+import ./test_helpers/scenes { proposal }
 
 with scenarios
 

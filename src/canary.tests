@@ -2,7 +2,7 @@
 import json { Json }
 import tasks
 import server/scenarios { Reply, power_loss, start }
-import ./scenes {
+import ./test_helpers/scenes {
   ask_plan, deploy, engineer, manager, publish_billing, publish_orders, register, running, unused,
   unused_in,
 }

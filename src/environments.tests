@@ -1,6 +1,8 @@
 import tasks
 import server/scenarios { Reply, power_loss, start }
-import ./scenes { ask_plan, deploy, engineer, proposal, publish, running, unused, unused_in }
+import ./test_helpers/scenes {
+  ask_plan, deploy, engineer, proposal, publish, running, unused, unused_in,
+}
 
 with scenarios
 

@@ -1,7 +1,9 @@
 // Deployments that say what they expect to be running.
 import tasks
 import server/scenarios { Reply }
-import ./scenes { deploy, deploy_expecting, engineer, expecting_proposal, publish, running, unused }
+import ./test_helpers/scenes {
+  deploy, deploy_expecting, engineer, expecting_proposal, publish, running, unused,
+}
 
 with scenarios
 

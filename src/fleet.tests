@@ -1,4 +1,4 @@
-import ./samples { release }
+import ./test_helpers/samples { release }
 
 fn shop() -> Fleet {
   Map.of_pairs([

@@ -5,9 +5,11 @@ import random
 import server/access_test { Customer }
 import server/request_search
 import server/scenarios { Reply }
-import ./draws
-import ./model { Broken, Catalog, Field, Plan, Reader, Running, Step, Versions }
-import ./scenes { ask_plan, ask_rolling_plan, deploy, engineer, manager, publish, with_server }
+import ./test_helpers/draws
+import ./test_helpers/model { Broken, Catalog, Field, Plan, Reader, Running, Step, Versions }
+import ./test_helpers/scenes {
+  ask_plan, ask_rolling_plan, deploy, engineer, manager, publish, with_server,
+}
 
 with scenarios
 

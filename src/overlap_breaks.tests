@@ -1,6 +1,6 @@
 // The fields that would break if a service in `at_once` were rolled out anyway.
 import server/scenarios { Reply }
-import ./scenes { ask_plan, ask_rolling_plan, deploy, publish }
+import ./test_helpers/scenes { ask_plan, ask_rolling_plan, deploy, publish }
 
 with scenarios
 

@@ -1,4 +1,4 @@
-import ./samples { release }
+import ./test_helpers/samples { release }
 
 fn plan_for(take running: List<(Name, Releases)>, take changes: List<(Name, Releases?)>) -> Plan {
   make(Map.of_pairs(running), Map.of_pairs(changes))

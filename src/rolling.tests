@@ -1,5 +1,5 @@
 import json
-import ./samples { contract_of }
+import ./test_helpers/samples { contract_of }
 
 // Versions "a" and "b" of jobs each send and read the field of that name. Version "ab" sends both
 // and reads "a", and "ba" sends both and reads "b". The numbered versions send and read nothing.

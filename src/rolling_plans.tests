@@ -1,6 +1,6 @@
 // Rolling plans, as the server answers them.
 import server/scenarios { Reply }
-import ./scenes {
+import ./test_helpers/scenes {
   ask_plan, ask_rolling_plan, deploy, engineer, manager, publish, publish_billing, publish_orders,
   rolling_proposal, running, unused_in,
 }

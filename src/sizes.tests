@@ -2,9 +2,9 @@
 import json
 import random { Rng }
 import server/scenarios { Reply }
-import ./draws
-import ./model { Declared, Sent }
-import ./scenes { engineer, manager, register, with_server }
+import ./test_helpers/draws
+import ./test_helpers/model { Declared, Sent }
+import ./test_helpers/scenes { engineer, manager, register, with_server }
 
 with scenarios
 

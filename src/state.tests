@@ -1,6 +1,6 @@
 // These break each rule in `State.rules` on purpose. The routes never do, so nothing else would
 // notice if a rule were weakened.
-import ./samples { contract_of }
+import ./test_helpers/samples { contract_of }
 
 // Returns the rule that this edit breaks. Before it, production runs orders 1 and its reader, and
 // testing runs audit 1 and 2.

@@ -1,8 +1,8 @@
 // Contracts with a read that no producer could satisfy.
 import json
 import server/scenarios { Reply }
-import ./model { Declared, Read, Sent }
-import ./scenes { ask_plan, deploy, engineer, manager, register, with_server }
+import ./test_helpers/model { Declared, Read, Sent }
+import ./test_helpers/scenes { ask_plan, deploy, engineer, manager, register, with_server }
 
 with scenarios
 

@@ -1,4 +1,4 @@
-import ./samples { release }
+import ./test_helpers/samples { release }
 
 test "a field is sent or read if any version sends or reads it" {
   var running = Fleet()

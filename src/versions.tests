@@ -1,7 +1,7 @@
 import tasks
 import server/scenarios { anonymous, power_loss, start }
-import ./scenes { deploy, engineer, manager, with_server }
-import ./scenes
+import ./test_helpers/scenes { deploy, engineer, manager, with_server }
+import ./test_helpers/scenes
 
 with scenarios
 

@@ -1,7 +1,7 @@
 // Helpers for tests that run the real server on a simulated network, disk and clock.
 import json
 import server/scenarios { Reply, TestClient, as_user }
-import ./main
+import ../main
 import ./samples
 
 pub fn with_server(scene: fn()) { with_saved_data([], scene) }

@@ -1,6 +1,6 @@
 // Short ways to write releases in tests. Every field is a string in a message called Event.
-import ./contract { Contract, FieldName, Need, Shape }
-import ./fleet { Release }
+import ../contract { Contract, FieldName, Need, Shape }
+import ../fleet { Release }
 
 // `reads` are written as "producer.field".
 pub fn contract_of(sends: [Str] = [], reads: [Str] = []) -> Contract {
