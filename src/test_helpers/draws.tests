@@ -162,7 +162,25 @@ pub fn draw_expected(edit rng: Rng, seen: Running) -> List<Step> {
   expected
 }
 
-// What a plan exercises.
+const verdicts: List<Text> = ["safe", "breaks_consumers", "no_safe_order"]
+
+const problems: List<Text> = [
+  "producer_not_running", "not_sent", "wrong_type", "may_be_absent", "any_text", "unhandled_choice",
+  "missing_choice",
+]
+
+const situations: List<Text> = [
+  "reordered",
+  "a step to several",
+  "a break by one of several",
+  "a conflict with one of several",
+  "a wait that's on no cycle",
+  "an overlap",
+  "an overlap of too many",
+  "an overlap that would break",
+]
+
+// The verdict, problems and situations that a plan exercises.
 fn cases_in(catalog: Catalog, running: Running, steps: List<Step>) -> List<Text> {
   plan = model.plan(catalog, running, Running(), steps)
   var cases = [plan.verdict] + plan.breaks.map(broken => broken.problem)
@@ -209,7 +227,8 @@ test "every verdict and every problem is drawn often" {
     }
   }
 
-  expect counts.size == 3 + 7 + 8 and counts.all((_, count) => count >= 10)
+  expect counts.keys().sorted() == (verdicts + problems + situations).sorted()
+  expect counts.all((_, count) => count >= 10)
 }
 
 test "overlaps of over four versions are drawn often, both with breaks and without" {
