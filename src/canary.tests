@@ -3,27 +3,21 @@ import json { Json }
 import tasks
 import server/scenarios { Reply, power_loss, start }
 import ./test_helpers/scenes {
-  ask_plan, deploy, engineer, manager, publish_billing, publish_orders, register, running, unused,
-  unused_in,
+  ask_plan, deploy, engineer, manager, publish, running, unused, unused_in,
 }
 
 with scenarios
 
-const id = `"id":{"type":"string"}`
-const fax = `"fax":{"type":"string"}`
-const optional_fax = `"fax":{"type":"string","optional":true}`
-const email = `"email":{"type":"string"}`
-
 // Production runs orders 1, and billing 1 and 2. Only billing 1 reads `fax`.
 fn with_canary(scene: fn()) {
   scenes.with_server(() => {
-    publish_orders("1", [id, fax])
-    publish_orders("2", [id, email])
-    publish_orders("3", [id, fax, email])
-    publish_orders("10", [id, optional_fax, email])
-    publish_billing("1", ["id", "fax"])
-    publish_billing("2", ["id"])
-    publish_billing("3", ["id", "email"])
+    publish("orders", "1", sends: ["id", "fax"])
+    publish("orders", "2", sends: ["id", "email"])
+    publish("orders", "3", sends: ["id", "fax", "email"])
+    publish("orders", "10", sends: ["id", `fax "optional":true`, "email"])
+    publish("billing", "1", reads: ["orders.id", "orders.fax"])
+    publish("billing", "2", reads: ["orders.id"])
+    publish("billing", "3", reads: ["orders.id", "orders.email"])
     reply = deploy(`"orders":"1","billing":["2","1"]`)
     expect reply.status() == 200 and reply.body == `{"running":{"orders":"1","billing":["1","2"]}}`
     scene()
@@ -31,8 +25,7 @@ fn with_canary(scene: fn()) {
 }
 
 fn readers(field: Str) -> Reply {
-  engineer()
-    .get("/environments/production/readers?producer=orders&message=OrderPlaced&field={field}")
+  engineer().get("/environments/production/readers?producer=orders&message=M&field={field}")
 }
 
 fn remove(service: Str, version: Str) -> Int {
@@ -78,15 +71,14 @@ test "each recorded version outlasts a restart, counts as a reader and can't be 
 
 test "readers are sorted by the bytes of the consumer's name, and then of its version" {
   scenes.with_server(() => {
-    scenes.publish("orders", "1", sends: ["id"])
+    publish("orders", "1", sends: ["id"])
     expect deploy(`"orders":"1"`).status() == 200
     for consumer in ["a-b", "a", "B"] {
-      for version in ["2", "10"] { scenes.publish(consumer, version, reads: ["orders.id"]) }
+      for version in ["2", "10"] { publish(consumer, version, reads: ["orders.id"]) }
       expect deploy(json.encode(consumer) + `:["2","10"]`).status() == 200
     }
 
-    reply =
-      engineer().get("/environments/production/readers?producer=orders&message=Event&field=id")
+    reply = engineer().get("/environments/production/readers?producer=orders&message=M&field=id")
     found = List.filled_by(reply.int_at("readers.size"), at => {
       ["consumer", "version"].map(part => reply.text_at("readers.{at}.{part}")).join(" ")
     })
@@ -160,7 +152,7 @@ test "four versions may run, and a list that's malformed or unregistered records
     expect deploy(`"orders":["1","2","3","10"]`, "testing").json_at("running") == four
     expect unused("testing") == ["email"] and remove("orders", "3") == 409
 
-    publish_orders("4", [id, fax, email])
+    publish("orders", "4", sends: ["id", "fax", "email"])
     for (list, status, error, field) in [
       (`[]`, 400, "bad_request", "changes.orders"),
       (`["1","1"]`, 400, "bad_request", "changes.orders"),
@@ -182,10 +174,8 @@ test "four versions may run, and a list that's malformed or unregistered records
 
 test "the versions of a service that reads its own messages have to satisfy each other" {
   with_canary(() => {
-    contract = `{"sends":{"Job":{"?":{"type":"string"}}},`
-      + `"reads":[{"producer":"jobs","message":"Job","field":"?","type":"string"}]}`
-    expect register("jobs", "1", contract.replace("?", "a")).status() == 201
-    expect register("jobs", "2", contract.replace("?", "b")).status() == 201
+    publish("jobs", "1", sends: ["a"], reads: ["jobs.a"])
+    publish("jobs", "2", sends: ["b"], reads: ["jobs.b"])
     expect deploy(`"jobs":"1"`).status() == 200
     expect ask_plan(`"jobs":"2"`).text_at("verdict") == "safe"
     expect refused(`"jobs":["1","2"]`) == ["jobs 1 a not_sent by 2", "jobs 2 b not_sent by 1"]

@@ -1,5 +1,6 @@
 import tasks
 import server/scenarios { Reply, power_loss, start }
+import ./test_helpers/samples { read_json }
 import ./test_helpers/scenes {
   ask_plan, deploy, engineer, proposal, publish, running, unused, unused_in,
 }
@@ -23,7 +24,7 @@ test "a breaking deployment is refused, names the field and records nothing" {
     refusal = deploy(`"orders":"2"`)
     expect refusal.status() == 409
     expect refusal.json_at("breaks")
-      == `[{"consumer":"billing","version":"1","producer":"orders","message":"Event",`
+      == `[{"consumer":"billing","version":"1","producer":"orders","message":"M",`
         + `"field":"total","problem":"not_sent","detail":"it wouldn't be sent"}]`
     expect running() == `{"billing":"1","orders":"1"}`
   })
@@ -83,7 +84,7 @@ test "whatever fails, a deployment is recorded whole or not at all, and kept onc
 test "a field is unused once its last reader has gone" {
   with_shop(() => {
     expect engineer().get("/environments/production/unused").body
-      == `{"unused":[{"producer":"orders","message":"Event","field":"fax"}]}`
+      == `{"unused":[{"producer":"orders","message":"M","field":"fax"}]}`
     expect deploy(`"orders":"1"`, "testing").status() == 200
     expect unused("testing") == ["fax"]
     expect deploy(`"billing":"2"`).status() == 200
@@ -104,7 +105,7 @@ test "a field isn't unused while the other environment reads it, but that blocks
     }
 
     // Readers and verdicts are about one environment.
-    readers = "readers?producer=orders&message=Event&field=note"
+    readers = "readers?producer=orders&message=M&field=note"
     expect engineer().get("/environments/production/{readers}").json_at("readers") == "[]"
     expect engineer().get("/environments/testing/{readers}").json_at("readers")
       == `[{"consumer":"billing","version":"2"}]`
@@ -116,7 +117,7 @@ test "a field isn't unused while the other environment reads it, but that blocks
     blocked = ask_plan(`"orders":"2"`, "testing")
     expect blocked.text_at("verdict") == "breaks_consumers" and unused_in(blocked) == ["gift"]
     expect blocked.json_at("breaks")
-      == `[{"consumer":"billing","version":"2","producer":"orders","message":"Event",`
+      == `[{"consumer":"billing","version":"2","producer":"orders","message":"M",`
         + `"field":"note","problem":"not_sent","detail":"it wouldn't be sent"}]`
 
     // A reader counts until it's recorded as stopped.
@@ -142,7 +143,7 @@ test "a plan orders the steps, and records nothing" {
     expect ask_plan(`"orders":"2","billing":"2"`).body
       == `{"verdict":"safe","order":[{"service":"billing","version":"2"},`
         + `{"service":"orders","version":"2"}],"breaks":[],"conflicts":[],`
-        + `"unused":[{"producer":"orders","message":"Event","field":"cents"}]}`
+        + `"unused":[{"producer":"orders","message":"M","field":"cents"}]}`
     expect ask_plan(`"orders":null,"billing":null`).json_at("order")
       == `[{"service":"billing","version":null},{"service":"orders","version":null}]`
     expect running() == `{"billing":"1","orders":"1"}`
@@ -161,7 +162,7 @@ test "a plan names the readers that would break, and offers no order" {
 test "a plan doesn't call a field unused while its reader still runs" {
   with_shop(() => {
     expect ask_plan(`"billing":null`).json_at("unused")
-      == `[{"producer":"orders","message":"Event","field":"fax"}]`
+      == `[{"producer":"orders","message":"M","field":"fax"}]`
   })
 }
 
@@ -179,7 +180,7 @@ test "changes that have no safe order are explained, and can be recorded togethe
 
 test "a field's readers are those that run, and a misspelled field isn't taken for an unread one" {
   with_shop(() => {
-    path = "/environments/production/readers?producer=orders&message=Event&field="
+    path = "/environments/production/readers?producer=orders&message=M&field="
     expect engineer().get("{path}id").body == `{"readers":[{"consumer":"billing","version":"1"}]}`
     expect engineer().get("{path}fax").body == `{"readers":[]}`
     expect engineer().get("{path}totl").status() == 404
@@ -188,25 +189,22 @@ test "a field's readers are those that run, and a misspelled field isn't taken f
 
 test "a refusal says what's wrong with each field" {
   scenes.with_server(() => {
-    sends = """
-      \{"sends":\{"Order":\{
-        "total":\{"type":"number"},
-        "email":\{"type":"string","optional":true},
-        "country":\{"type":"string"},
-        "status":\{"type":"string","choices":["new","held"]},
-        "method":\{"type":"string","choices":["card"]}}}}
-      """
-    order = `{"producer":"orders","message":"Order",`
+    publish("orders", "1", sends: [
+      "total:number",
+      `email "optional":true`,
+      "country",
+      `status "choices":["new","held"]`,
+      `method "choices":["card"]`,
+    ])
     reads = [
-      order + `"field":"total","type":"integer"}`,
-      order + `"field":"email","type":"string"}`,
-      order + `"field":"country","type":"string","handles":["NZ"]}`,
-      order + `"field":"status","type":"string","handles":["new"]}`,
-      order + `"field":"method","type":"string","needs":["cash"]}`,
-      `{"producer":"orders","message":"Refund","field":"total","type":"number","optional":true}`,
-      `{"producer":"stock","message":"Order","field":"total","type":"number"}`,
+      read_json("orders.total:integer"),
+      read_json("orders.email"),
+      read_json(`orders.country "handles":["NZ"]`),
+      read_json(`orders.status "handles":["new"]`),
+      read_json(`orders.method "needs":["cash"]`),
+      read_json(`orders.total:number "optional":true`, message: "Refund"),
+      read_json("stock.total:number"),
     ]
-    expect scenes.register("orders", "1", sends).status() == 201
     expect scenes.register("billing", "1", `{"reads":[` + reads.join(",") + "]}").status() == 201
 
     refusal = deploy(`"orders":"1","billing":"1"`)

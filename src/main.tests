@@ -196,7 +196,7 @@ fn set_up_team(name: Str) -> Customer {
   expect ask_plan(changes).status() == 200 and deploy(changes).status() == 200
   expect scenes.deploy_expecting(changes, "\{{changes}}").status() == 200
   expect engineer()
-      .get("/environments/production/readers?producer={producer}&message=Event&field=id")
+      .get("/environments/production/readers?producer={producer}&message=M&field=id")
       .status()
     == 200
   Customer {

@@ -1,24 +1,23 @@
 // Rolling plans, as the server answers them.
 import server/scenarios { Reply }
 import ./test_helpers/scenes {
-  ask_plan, ask_rolling_plan, deploy, engineer, manager, publish, publish_billing, publish_orders,
-  rolling_proposal, running, unused_in,
+  ask_plan, ask_rolling_plan, deploy, engineer, manager, publish, rolling_proposal, running,
+  unused_in,
 }
 
 with scenarios
 
-const id = `"id":{"type":"string"}`
-const fax = `"fax":{"type":"string"}`
-const email = `"email":{"type":"string"}`
-
 fn with_contracts(scene: fn()) {
   scenes.with_server(() => {
-    publish_orders("1", [id, fax])
-    publish_orders("2", [id, email])
-    for version in ["3", "4", "5", "10"] { publish_orders(version, [id, fax, email]) }
-    publish_billing("1", ["id", "fax"])
-    publish_billing("2", ["id"])
-    publish_billing("3", ["id", "email"])
+    publish("orders", "1", sends: ["id", "fax"])
+    publish("orders", "2", sends: ["id", "email"])
+    for version in ["3", "4", "5", "10"] {
+      publish("orders", version, sends: ["id", "fax", "email"])
+    }
+
+    publish("billing", "1", reads: ["orders.id", "orders.fax"])
+    publish("billing", "2", reads: ["orders.id"])
+    publish("billing", "3", reads: ["orders.id", "orders.email"])
     scene()
   })
 }
@@ -57,7 +56,7 @@ test "a change that starts a version and stops one has an overlap first, and rec
         + `{"service":"billing","version":["1","2"]},{"service":"billing","version":"2"},`
         + `{"service":"orders","version":["1","2"]},{"service":"orders","version":"2"}],`
         + `"breaks":[],"conflicts":[],`
-        + `"unused":[{"producer":"orders","message":"OrderPlaced","field":"email"}],`
+        + `"unused":[{"producer":"orders","message":"M","field":"email"}],`
         + `"at_once":[],"overlap_breaks":[]}`
     expect running() == `{"billing":"1","orders":"1"}`
   })
@@ -70,7 +69,7 @@ test "a plan that isn't rolling has no overlaps and no at_once" {
       expect plan.body
         == `{"verdict":"safe","order":[{"service":"billing","version":"2"},`
           + `{"service":"orders","version":"2"}],"breaks":[],"conflicts":[],`
-          + `"unused":[{"producer":"orders","message":"OrderPlaced","field":"email"}]}`
+          + `"unused":[{"producer":"orders","message":"M","field":"email"}]}`
     }
   })
 }
@@ -88,7 +87,7 @@ test "a rolling plan that isn't safe is the plain plan, with empty at_once and o
     blocked = ask_rolling_plan(`"orders":"2"`)
     expect blocked.text_at("verdict") == "breaks_consumers"
     expect blocked.json_at("breaks")
-      == `[{"consumer":"billing","version":"1","producer":"orders","message":"OrderPlaced",`
+      == `[{"consumer":"billing","version":"1","producer":"orders","message":"M",`
         + `"field":"fax","problem":"not_sent","detail":"it wouldn't be sent"}]`
 
     stuck = ask_rolling_plan(`"orders":"2","billing":"3"`)

@@ -4,6 +4,7 @@ import random { Rng }
 import server/scenarios { Reply }
 import ./test_helpers/draws
 import ./test_helpers/model { Declared, Sent }
+import ./test_helpers/samples { contract_json }
 import ./test_helpers/scenes { engineer, manager, register, with_server }
 
 with scenarios
@@ -14,9 +15,7 @@ const other_limit = 262_144
 // Sends 1,000 fields with names of this size, and reads as many. It has no spaces and no defaults.
 fn wide_contract(name_size: Size) -> Text {
   names = List.filled_by(1_000, at => "f{at.zero_pad(4)}".pad_end(name_size, 'x'))
-  sends = names.map(name => `"` + name + `":{"type":"string"}`)
-  reads = names.map(name => `{"producer":"p","message":"M","field":"` + name + `","type":"string"}`)
-  `{"sends":{"M":{` + sends.join(",") + `}},"reads":[` + reads.join(",") + "]}"
+  contract_json(sends: names, reads: names.map(name => "p.{name}"))
 }
 
 fn show(version: Str) -> Reply { engineer().get("/services/a/versions/{version}") }

@@ -32,8 +32,7 @@ test "a registered contract never changes" {
 
 test "a new contract can be sent back as it's shown" {
   names = List.filled_by(1_000, at => "{at}".pad_end(200, 'x'))
-  paths = names.map(name => "orders.{name}")
-  large = contract_of(sends: names.map(name => name[..]), reads: paths.map(path => path[..]))
+  large = contract_of(sends: names, reads: names.map(name => "orders.{name}"))
   expect broken_rule(state => state.contracts.put(("orders", "3"), Frozen.of(large)))
     == "a new contract can be sent back as it's shown"
 }

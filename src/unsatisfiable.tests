@@ -2,6 +2,7 @@
 import json
 import server/scenarios { Reply }
 import ./test_helpers/model { Declared, Read, Sent }
+import ./test_helpers/samples { contract_json }
 import ./test_helpers/scenes { ask_plan, deploy, engineer, manager, register, with_server }
 
 with scenarios
@@ -12,8 +13,7 @@ const corrected = `"handles":["paid","refunded"],"needs":["refunded"]`
 
 // A contract that reads `id`, and then `status` with these JSON members.
 fn reading_status(members: Str) -> Text {
-  read = `{"producer":"orders","message":"OrderPlaced","type":"string","field":`
-  `{"reads":[` + read + `"id"},` + read + `"status",` + members + "}]}"
+  contract_json(reads: ["orders.id", "orders.status {members}"], message: "OrderPlaced")
 }
 
 fn expect_refused(reply: Reply, field: Str) {
@@ -85,8 +85,8 @@ test "such a contract in saved data is shown, listed, judged and removed, but no
         + "}]}"
     expect engineer().get("/versions").json_at("versions") == `[{"service":"mail","version":"1"}]`
 
-    fields = `{"id":{"type":"string"},"status":{"type":"string","choices":["paid"]}}`
-    expect register("orders", "1", `{"sends":{"OrderPlaced":` + fields + "}}").status() == 201
+    orders = contract_json(sends: ["id", `status "choices":["paid"]`], message: "OrderPlaced")
+    expect register("orders", "1", orders).status() == 201
     plan = ask_plan(`"orders":"1","mail":"1"`)
     expect plan.text_at("verdict") == "breaks_consumers" and plan.int_at("breaks.size") == 1
     expect plan.text_at("breaks.0.problem") == "missing_choice"

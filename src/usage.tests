@@ -12,7 +12,7 @@ test "a field is sent or read if any version sends or reads it" {
   ]
   expect unused(running, [running]).map(id => id.field) == ["note", "email"]
 
-  id = FieldId { producer: "orders", message: "Event", field: "id" }
+  id = FieldId { producer: "orders", message: "M", field: "id" }
   expect readers(running, id) is some(found) and found.map(reader => reader.version) == ["1", "2"]
   expect readers(running, FieldId { ..id, field: "email" }) is some([])
 }

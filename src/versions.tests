@@ -1,15 +1,11 @@
 import tasks
 import server/scenarios { anonymous, power_loss, start }
-import ./test_helpers/scenes { deploy, engineer, manager, with_server }
-import ./test_helpers/scenes
+import ./test_helpers/samples { contract_json }
+import ./test_helpers/scenes { deploy, engineer, manager, publish, with_server }
 
 with scenarios
 
 const sends_id = `{"sends":{"Order":{"id":{"type":"string"}}}}`
-
-fn read_of(field: Str) -> Text {
-  `{"producer":"orders","message":"Order","type":"string","field":"` + field + `"}`
-}
 
 test "a contract can be sent again, but not changed, even after a power loss" {
   with_server(() => {
@@ -19,14 +15,15 @@ test "a contract can be sent again, but not changed, even after a power loss" {
     expect scenes.register("orders", "1", sends_id).status() == 200
     expect scenes.register("orders", "1", `{}`).text_at("error") == "version_taken"
     expect scenes.register("orders", "2", `{}`).status() == 201
+    expect scenes.register("orders", "3", `{"sends":{"Order":{}},"reads":[]}`).status() == 201
   })
 }
 
 test "a contract can be sent again with its reads in another order" {
   with_server(() => {
-    (id, total) = (read_of("id"), read_of("total"))
-    expect scenes.register("billing", "1", `{"reads":[` + id + "," + total + "]}").status() == 201
-    expect scenes.register("billing", "1", `{"reads":[` + total + "," + id + "]}").status() == 200
+    publish("billing", "1", reads: ["orders.id", "orders.total"])
+    reordered = contract_json(reads: ["orders.total", "orders.id"])
+    expect scenes.register("billing", "1", reordered).status() == 200
   })
 }
 
@@ -54,7 +51,7 @@ test "a contract that makes no sense is refused" {
       `{"reads":[{"producer":"a","message":"M","field":"f","type":"number","needs":["1"]}]}`,
       `{"sends":{"Order":{"buyer":{"type":"object"},"buyer.email":{"type":"string"}}}}`,
       `{"sends":{"Order":{"tags[]":{"type":"string"},"tags":{"type":"object"}}}}`,
-      `{"reads":[` + read_of("id") + "," + read_of("id") + "]}",
+      contract_json(reads: ["orders.id", "orders.id"]),
     ] {
       expect scenes.register("orders", "1", contract).status() == 400
     }
@@ -67,9 +64,9 @@ test "a version sends and reads at most 1,000 fields" {
   with_server(() => {
     for (count, status) in [(1_001, 400), (1_000, 201)] {
       sends = List.filled_by(count, i => `"M{i}":{"id":{"type":"string"}}`.replace(`{i}`, "{i}"))
-      reads = List.filled_by(count, i => read_of("f{i}"))
+      reads = List.filled_by(count, i => "orders.f{i}")
       expect scenes.register("a", "1", `{"sends":{` + sends.join(",") + "}}").status() == status
-      expect scenes.register("b", "1", `{"reads":[` + reads.join(",") + "]}").status() == status
+      expect scenes.register("b", "1", contract_json(reads: reads)).status() == status
     }
   })
 }
@@ -93,7 +90,7 @@ test "versions are shown, and listed in pages" {
 test "a manager can remove a version once it runs nowhere" {
   with_server(() => {
     path = "/services/orders/versions/1"
-    scenes.publish("orders", "1")
+    publish("orders", "1")
     expect deploy(`"orders":"1"`, "testing").status() == 200
     expect manager().delete(path).text_at("error") == "version_running"
     expect deploy(`"orders":null`, "testing").status() == 200
@@ -105,7 +102,7 @@ test "a manager can remove a version once it runs nowhere" {
 
 test "a version that's removed and deployed at once is only one of the two" {
   with_server(() => {
-    scenes.publish("orders", "1")
+    publish("orders", "1")
     statuses = simulate(
       only: [],
       () => tasks.all(

@@ -1,5 +1,4 @@
 // Helpers for tests that run the real server on a simulated network, disk and clock.
-import json
 import server/scenarios { Reply, TestClient, as_user }
 import ../main
 import ./samples
@@ -25,22 +24,9 @@ pub fn register(service: Str, version: Str, contract: Str) -> Reply {
   engineer().put("/services/{service}/versions/{version}", contract)
 }
 
-// See `samples.contract_of` for how the fields are written.
-pub fn publish(service: Str, version: Str, sends: [Str] = [], reads: [Str] = []) {
-  expect register(service, version, json.encode(samples.contract_of(sends, reads))).status() == 201
-}
-
-// `fields` are the members of OrderPlaced's JSON object.
-pub fn publish_orders(version: Str, fields: [Str]) {
-  contract = `{"sends":{"OrderPlaced":{` + fields.join(",") + "}}}"
-  expect register("orders", version, contract).status() == 201
-}
-
-// `fields` are the names of the strings that it reads from OrderPlaced.
-pub fn publish_billing(version: Str, fields: [Str]) {
-  read = `{"producer":"orders","message":"OrderPlaced","type":"string","field":"`
-  reads = fields.map(field => read + field + `"}`)
-  expect register("billing", version, `{"reads":[` + reads.join(",") + "]}").status() == 201
+// samples.tests says how the fields are written.
+pub fn publish(service: Str, version: Str, sends: [Text] = [], reads: [Text] = []) {
+  expect register(service, version, samples.contract_json(sends, reads)).status() == 201
 }
 
 // `changes` are the members of a JSON object, as in `"orders":"2","legacy":null`.
