@@ -1,10 +1,9 @@
 // Several versions of a service that run side by side.
-import json { Json }
+import json
 import tasks
 import server/scenarios { Reply, power_loss, start }
-import ./test_helpers/scenes {
-  ask_plan, deploy, engineer, manager, publish, running, unused, unused_in,
-}
+import ./test_helpers/replies { breaks_in, conflicts_in, readers_in, unused_in }
+import ./test_helpers/scenes { ask_plan, deploy, engineer, manager, publish, running, unused }
 
 with scenarios
 
@@ -30,24 +29,6 @@ fn readers(field: Str) -> Reply {
 
 fn remove(service: Str, version: Str) -> Int {
   manager().delete("/services/{service}/versions/{version}").status()
-}
-
-data Broken is Json {
-  consumer: Text,
-  version: Text,
-  field: Text,
-  problem: Text,
-  producer_version: Text?,
-}
-
-fn break_at(reply: Reply, path: Str) -> Text {
-  found = json.decode<Broken>(reply.json_at(path))
-  blamed = if found.producer_version is some(version) { " by {version}" } else { "" }
-  "{found.consumer} {found.version} {found.field} {found.problem}{blamed}"
-}
-
-fn breaks_in(reply: Reply) -> List<Text> {
-  List.filled_by(reply.int_at("breaks.size"), at => break_at(reply, "breaks.{at}"))
 }
 
 fn refused(changes: Str) -> List<Text> {
@@ -78,12 +59,7 @@ test "readers are sorted by the bytes of the consumer's name, and then of its ve
       expect deploy(json.encode(consumer) + `:["2","10"]`).status() == 200
     }
 
-    reply = engineer().get("/environments/production/readers?producer=orders&message=M&field=id")
-    found = List.filled_by(reply.int_at("readers.size"), at => {
-      ["consumer", "version"].map(part => reply.text_at("readers.{at}.{part}")).join(" ")
-    })
-
-    expect found == ["B 10", "B 2", "a 10", "a 2", "a-b 10", "a-b 2"]
+    expect readers_in(readers("id")) == ["B 10", "B 2", "a 10", "a 2", "a-b 10", "a-b 2"]
   })
 }
 
@@ -134,12 +110,7 @@ test "a conflict names the producer's version only if several run at that moment
     expect deploy(`"orders":["1","3"]`).status() == 200
     plan = ask_plan(`"orders":"2","billing":["2","3"]`)
     expect plan.text_at("verdict") == "no_safe_order"
-    conflicts = List.filled_by(plan.int_at("conflicts.size"), at => {
-      steps = ["step", "before"].map(part => plan.text_at("conflicts.{at}.{part}"))
-      steps.join(" before ") + ": " + break_at(plan, "conflicts.{at}.breaks")
-    })
-
-    expect conflicts == [
+    expect conflicts_in(plan) == [
       "billing before orders: billing 3 email not_sent by 1",
       "orders before billing: billing 1 fax not_sent",
     ]

@@ -1,9 +1,9 @@
+import json { Json }
 import tasks
 import server/scenarios { Reply, power_loss, start }
+import ./test_helpers/replies { list_in, unused_in }
 import ./test_helpers/samples { read_json }
-import ./test_helpers/scenes {
-  ask_plan, deploy, engineer, proposal, publish, running, unused, unused_in,
-}
+import ./test_helpers/scenes { ask_plan, deploy, engineer, proposal, publish, running, unused }
 
 with scenarios
 
@@ -187,6 +187,8 @@ test "a field's readers are those that run, and a misspelled field isn't taken f
   })
 }
 
+data Explanation is Json { field: Text, problem: Text, detail: Text }
+
 test "a refusal says what's wrong with each field" {
   scenes.with_server(() => {
     publish("orders", "1", sends: [
@@ -207,18 +209,15 @@ test "a refusal says what's wrong with each field" {
     ]
     expect scenes.register("billing", "1", `{"reads":[` + reads.join(",") + "]}").status() == 201
 
-    refusal = deploy(`"orders":"1","billing":"1"`)
-    expect List.filled_by(refusal.int_at("breaks.size"), at => {
-      ["field", "problem", "detail"].map(part => refusal.text_at("breaks.{at}.{part}")).join(": ")
-    })
-      == [
-        "total: wrong_type: it's read as integer, but would be sent as number",
-        "email: may_be_absent: it's required, but would be optional",
-        "country: any_text: only some choices are handled, but it could be any text",
-        "status: unhandled_choice: it could be 'held', which isn't handled",
-        "method: missing_choice: 'cash' is needed, but wouldn't be a choice",
-        "total: not_sent: it wouldn't be sent",
-        "total: producer_not_running: its producer wouldn't be running",
-      ]
+    breaks = list_in<Explanation>(deploy(`"orders":"1","billing":"1"`), "breaks")
+    expect breaks.map(each => "{each.field}: {each.problem}: {each.detail}") == [
+      "total: wrong_type: it's read as integer, but would be sent as number",
+      "email: may_be_absent: it's required, but would be optional",
+      "country: any_text: only some choices are handled, but it could be any text",
+      "status: unhandled_choice: it could be 'held', which isn't handled",
+      "method: missing_choice: 'cash' is needed, but wouldn't be a choice",
+      "total: not_sent: it wouldn't be sent",
+      "total: producer_not_running: its producer wouldn't be running",
+    ]
   })
 }

@@ -1,9 +1,7 @@
 // Deployments that say what they expect to be running.
 import tasks
 import server/scenarios { Reply }
-import ./test_helpers/scenes {
-  deploy, deploy_expecting, engineer, expecting_proposal, publish, running, unused,
-}
+import ./test_helpers/scenes { deploy, engineer, proposal, publish, running, unused }
 
 with scenarios
 
@@ -16,9 +14,9 @@ fn with_canary(scene: fn()) {
     publish("orders", "2", sends: ["id"])
     for version in ["1", "2"] { publish("billing", version, reads: ["orders.id"]) }
     publish("billing", "3", reads: ["orders.id", "orders.fax"])
-    expect deploy_expecting(`"orders":"1","billing":"1"`, `{"orders":null,"billing":null}`).status()
+    expect deploy(`"orders":"1","billing":"1"`, expected: `{"orders":null,"billing":null}`).status()
       == 200
-    expect deploy_expecting(`"billing":["1","3"]`, `{"billing":["1"]}`).status() == 200
+    expect deploy(`"billing":["1","3"]`, expected: `{"billing":["1"]}`).status() == 200
     scene()
   })
 }
@@ -31,18 +29,18 @@ fn expect_mismatch(reply: Reply, running_now: Str = with_the_canary) {
 
 test "a step of an older plan doesn't take a canary off the record" {
   with_canary(() => {
-    expect_mismatch(deploy_expecting(`"billing":["1","2"]`, `{"billing":"1"}`))
+    expect_mismatch(deploy(`"billing":["1","2"]`, expected: `{"billing":"1"}`))
     expect running() == with_the_canary and unused("production") == []
   })
 }
 
 test "a mismatch may be of any service, and comes before 422 and breaks_consumers" {
   with_canary(() => {
-    expect_mismatch(deploy_expecting(`"orders":"2"`, `{"billing":"3"}`))
-    expect_mismatch(deploy_expecting(`"orders":"9"`, `{"billing":null}`))
-    expect_mismatch(deploy_expecting("", `{"orders":"9"}`))
-    expect_mismatch(deploy_expecting("", `{"orders":"1","billing":["1","2","3"]}`))
-    expect_mismatch(deploy_expecting("", `{"orders":"1"}`, "testing"), "\{}")
+    expect_mismatch(deploy(`"orders":"2"`, expected: `{"billing":"3"}`))
+    expect_mismatch(deploy(`"orders":"9"`, expected: `{"billing":null}`))
+    expect_mismatch(deploy("", expected: `{"orders":"9"}`))
+    expect_mismatch(deploy("", expected: `{"orders":"1","billing":["1","2","3"]}`))
+    expect_mismatch(deploy("", "testing", expected: `{"orders":"1"}`), "\{}")
   })
 }
 
@@ -50,11 +48,11 @@ test "if what's expected runs, a deployment is answered as any other is" {
   with_canary(() => {
     expected = `{"billing":["3","1"],"unknown":null}`
     for (changes, status) in [(`"orders":"2"`, 409), (`"orders":"9"`, 422)] {
-      reply = deploy_expecting(changes, expected)
+      reply = deploy(changes, expected: expected)
       expect reply.status() == status and reply.body == deploy(changes).body
     }
 
-    expect deploy_expecting(`"billing":["1","2","3"]`, expected).status() == 200
+    expect deploy(`"billing":["1","2","3"]`, expected: expected).status() == 200
     expect running() == `{"billing":["1","2","3"],"orders":"1"}`
   })
 }
@@ -69,14 +67,14 @@ test "expect has the form of changes, and a plan doesn't take it" {
       (`null`, "expect"),
       (`[]`, "expect"),
     ] {
-      reply = deploy_expecting("", expected)
+      reply = deploy("", expected: expected)
       expect reply.status() == 400
       expect reply.text_at("error") == "bad_request" and reply.text_at("field") == field
     }
 
-    expect deploy_expecting("", "\{}").status() == 200
+    expect deploy("", expected: "\{}").status() == 200
 
-    plan = engineer().post("/environments/production/plan", expecting_proposal("", "\{}"))
+    plan = engineer().post("/environments/production/plan", proposal("", expected: "\{}"))
     expect plan.status() == 400
     expect plan.text_at("error") == "unknown_name" and plan.text_at("field") == "expect"
   })
@@ -88,7 +86,7 @@ fn race_expecting_the_same(count: Size) {
     rivals = List.filled_by(count, at => "\"billing\":\"{1 + at % 2}\"")
     replies = simulate(
       only: [],
-      () => tasks.map(rivals, changes => deploy_expecting(changes, `{"billing":["1","2","3"]}`)),
+      () => tasks.map(rivals, changes => deploy(changes, expected: `{"billing":["1","2","3"]}`)),
     )
     winner = replies.find_where(reply => reply.status() == 200) else panic("none was recorded")
     expect running() == "\{{rivals[winner]},\"orders\":\"1\"}"

@@ -7,6 +7,7 @@ import server/request_search
 import server/scenarios { Reply }
 import ./test_helpers/draws
 import ./test_helpers/model { Broken, Catalog, Field, Plan, Reader, Running, Step, Versions }
+import ./test_helpers/replies { list_in }
 import ./test_helpers/scenes {
   ask_plan, ask_rolling_plan, deploy, engineer, manager, publish, with_server,
 }
@@ -19,10 +20,6 @@ fn as_changes(steps: [Step]) -> Text {
 
 // For comparing lists whose order isn't promised. An item that's listed twice still shows.
 fn sorted<T: Json>(items: [T]) -> List<Text> { items.map(item => json.encode(item)).sorted() }
-
-fn listed<T: Json + Owned>(reply: Reply, list: Str) -> List<Text> {
-  sorted(json.decode<List<T>>(reply.json_at(list)))
-}
 
 fn running_in(reply: Reply) -> Map<Text, Versions> {
   json.decode<Map<Text, Versions>>(reply.json_at("running"))
@@ -55,7 +52,7 @@ fn compare_deployment(
   reply = if expected.is_empty() {
     deploy(as_changes(steps), environment)
   } else {
-    scenes.deploy_expecting(as_changes(steps), "\{{as_changes(expected)}}", environment)
+    deploy(as_changes(steps), environment, expected: "\{{as_changes(expected)}}")
   }
 
   if not model.is_as_expected(running, expected) {
@@ -65,7 +62,7 @@ fn compare_deployment(
     expect reply.status() == 200 and running_in(reply) == model.shown(after)
     running = after
   } else {
-    expect reply.status() == 409 and listed<Broken>(reply, "breaks") == sorted(breaks)
+    expect reply.status() == 409 and sorted(list_in<Broken>(reply, "breaks")) == sorted(breaks)
   }
 }
 
@@ -95,7 +92,7 @@ fn try_release(
 
 fn compare_environment(catalog: Catalog, running: Running, elsewhere: Running, environment: Str) {
   expect running_in(engineer().get("/environments/{environment}")) == model.shown(running)
-  expect listed<Field>(engineer().get("/environments/{environment}/unused"), "unused")
+  expect sorted(list_in<Field>(engineer().get("/environments/{environment}/unused"), "unused"))
     == sorted(model.unused(catalog, running, elsewhere))
 }
 
@@ -103,8 +100,7 @@ fn compare_readers(catalog: Catalog, running: Running, environment: Str, field: 
   query = "producer={field.producer}&message={field.message}&field={field.field}"
   reply = engineer().get("/environments/{environment}/readers?{query}")
   if model.sent(catalog, running).has(field) {
-    expect json.decode<List<Reader>>(reply.json_at("readers"))
-      == model.readers(catalog, running, field)
+    expect list_in<Reader>(reply, "readers") == model.readers(catalog, running, field)
   } else {
     expect reply.status() == 404
   }
@@ -194,7 +190,7 @@ fn set_up_team(name: Str) -> Customer {
   publish(consumer, "1", reads: ["{producer}.id"])
   changes = "\"{producer}\":\"1\",\"{consumer}\":\"1\""
   expect ask_plan(changes).status() == 200 and deploy(changes).status() == 200
-  expect scenes.deploy_expecting(changes, "\{{changes}}").status() == 200
+  expect deploy(changes, expected: "\{{changes}}").status() == 200
   expect engineer()
       .get("/environments/production/readers?producer={producer}&message=M&field=id")
       .status()

@@ -1,5 +1,6 @@
 // The fields that would break if a service in `at_once` were rolled out anyway.
 import server/scenarios { Reply }
+import ./test_helpers/replies { breaks_in }
 import ./test_helpers/scenes { ask_plan, ask_rolling_plan, deploy, publish }
 
 with scenarios
@@ -22,21 +23,19 @@ fn with_workers(scene: fn()) {
   })
 }
 
-fn overlap_breaks(plan: Reply) -> List<Text> {
-  List.filled_by(plan.int_at("overlap_breaks.size"), at => {
-    ["consumer", "version", "field", "problem", "producer_version"]
-      .map(part => plan.text_at("overlap_breaks.{at}.{part}"))
-      .join(" ")
-  })
-}
+fn overlap_breaks(plan: Reply) -> List<Text> { breaks_in(plan, "overlap_breaks") }
 
 test "a rolling plan names the fields that a rollout would break, in the order of the steps" {
   with_workers(() => {
     plan = ask_rolling_plan(`"x":"2","w":"2"`)
     expect plan.text_at("verdict") == "safe" and plan.int_at("order.size") == 2
     expect plan.json_at("breaks") == "[]" and plan.json_at("at_once") == `["x","w"]`
-    expect overlap_breaks(plan)
-      == ["x 1 old not_sent 2", "x 2 new not_sent 1", "w 1 old not_sent 2", "w 2 new not_sent 1"]
+    expect overlap_breaks(plan) == [
+      "x 1 old not_sent by 2",
+      "x 2 new not_sent by 1",
+      "w 1 old not_sent by 2",
+      "w 2 new not_sent by 1",
+    ]
     expect ask_rolling_plan(`"w":"2"`).json_at("overlap_breaks")
       == deploy(`"w":["1","2"]`).json_at("breaks")
 
@@ -67,11 +66,11 @@ test "overlap_breaks tell a harmful change from a harmless one, even with over f
     harmful = ask_rolling_plan(`"w":"2"`)
     expect harmful.json_at("at_once") == `["w"]`
     expect overlap_breaks(harmful) == [
-      "w 1 old not_sent 2",
-      "w 2 new not_sent 1",
-      "w 3 old not_sent 2",
-      "w 4 old not_sent 2",
-      "w 5 old not_sent 2",
+      "w 1 old not_sent by 2",
+      "w 2 new not_sent by 1",
+      "w 3 old not_sent by 2",
+      "w 4 old not_sent by 2",
+      "w 5 old not_sent by 2",
     ]
   })
 }
@@ -83,6 +82,6 @@ test "eight versions are judged side by side, and only on what they read from ea
     for version in ["11", "12", "13"] { publish("w", version, sends: ["old"], reads: ["x.old"]) }
     expect deploy(`"w":["1","3","4","5"]`).status() == 200
     expect overlap_breaks(ask_rolling_plan(`"w":["13","12","11","10"]`))
-      == ["1", "3", "4", "5"].map(version => "w {version} old not_sent 10")
+      == ["1", "3", "4", "5"].map(version => "w {version} old not_sent by 10")
   })
 }

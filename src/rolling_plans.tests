@@ -1,8 +1,8 @@
 // Rolling plans, as the server answers them.
-import server/scenarios { Reply }
+import server/scenarios
+import ./test_helpers/replies { order_in, unused_in }
 import ./test_helpers/scenes {
-  ask_plan, ask_rolling_plan, deploy, engineer, manager, publish, rolling_proposal, running,
-  unused_in,
+  ask_plan, ask_rolling_plan, deploy, manager, publish, proposal, running,
 }
 
 with scenarios
@@ -34,13 +34,7 @@ fn with_shop(scene: fn()) {
 fn steps(changes: Str, at_once: Str = "[]", environment: Str = "production") -> List<Text> {
   plan = ask_rolling_plan(changes, environment)
   expect plan.text_at("verdict") == "safe" and plan.json_at("at_once") == at_once
-  List.filled_by(plan.int_at("order.size"), at => {
-    plan.text_at("order.{at}.service") + " " + plan.json_at("order.{at}.version")
-  })
-}
-
-fn ask_with(changes: Str, rolling: Str) -> Reply {
-  engineer().post("/environments/production/plan", rolling_proposal(changes, rolling))
+  order_in(plan)
 }
 
 test "starting a service is one step" {
@@ -65,7 +59,7 @@ test "a change that starts a version and stops one has an overlap first, and rec
 test "a plan that isn't rolling has no overlaps and no at_once" {
   with_shop(() => {
     changes = `"orders":"2","billing":"2"`
-    for plan in [ask_plan(changes), ask_with(changes, "false")] {
+    for plan in [ask_plan(changes), ask_plan(changes, rolling: "false")] {
       expect plan.body
         == `{"verdict":"safe","order":[{"service":"billing","version":"2"},`
           + `{"service":"orders","version":"2"}],"breaks":[],"conflicts":[],`
@@ -123,13 +117,13 @@ test "a change whose overlap would have five versions is one step, and at_once n
 test "rolling is true or false, and a deployment doesn't take it" {
   with_shop(() => {
     for rolling in [`"yes"`, `1`, `"true"`, `null`, `[true]`] {
-      reply = ask_with(`"billing":"2"`, rolling)
+      reply = ask_plan(`"billing":"2"`, rolling: rolling)
       expect reply.status() == 400
       expect reply.text_at("error") == "bad_request" and reply.text_at("field") == "rolling"
     }
 
-    refusal =
-      manager().post("/environments/production/deployments", rolling_proposal(`"billing":"2"`))
+    body = proposal(`"billing":"2"`, rolling: "true")
+    refusal = manager().post("/environments/production/deployments", body)
     expect refusal.status() == 400
     expect refusal.text_at("error") == "unknown_name" and refusal.text_at("field") == "rolling"
     expect running() == `{"billing":"1","orders":"1"}`

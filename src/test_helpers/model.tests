@@ -61,6 +61,7 @@ pub data Plan {
 
 pub Declared is Json
 pub Plan is Json
+pub Step is Json
 pub Field is Json
 pub Reader is Json
 pub Broken is Json

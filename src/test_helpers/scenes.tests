@@ -1,6 +1,7 @@
 // Helpers for tests that run the real server on a simulated network, disk and clock.
 import server/scenarios { Reply, TestClient, as_user }
 import ../main
+import ./replies { unused_in }
 import ./samples
 
 pub fn with_server(scene: fn()) { with_saved_data([], scene) }
@@ -29,41 +30,29 @@ pub fn publish(service: Str, version: Str, sends: [Text] = [], reads: [Text] = [
   expect register(service, version, samples.contract_json(sends, reads)).status() == 201
 }
 
-// `changes` are the members of a JSON object, as in `"orders":"2","legacy":null`.
-pub fn proposal(changes: Str) -> Text { `{"changes":{` + changes + "}}" }
-
-pub fn deploy(changes: Str, environment: Str = "production") -> Reply {
-  manager().post("/environments/{environment}/deployments", proposal(changes))
+// `changes` are the members of a JSON object, as in `"orders":"2","legacy":null`. The others are
+// JSON values.
+pub fn proposal(changes: Str, expected: Str? = none, rolling: Str? = none) -> Text {
+  var body = `{"changes":{` + changes + "}"
+  if expected is some(value) { body += `,"expect":` + value }
+  if rolling is some(value) { body += `,"rolling":` + value }
+  body + "}"
 }
 
-// `expected` is a JSON value.
-pub fn expecting_proposal(changes: Str, expected: Str) -> Text {
-  `{"changes":{` + changes + `},"expect":` + expected + "}"
+pub fn deploy(changes: Str, environment: Str = "production", expected: Str? = none) -> Reply {
+  manager().post("/environments/{environment}/deployments", proposal(changes, expected))
 }
 
-pub fn deploy_expecting(changes: Str, expected: Str, environment: Str = "production") -> Reply {
-  manager().post("/environments/{environment}/deployments", expecting_proposal(changes, expected))
+pub fn ask_plan(changes: Str, environment: Str = "production", rolling: Str? = none) -> Reply {
+  engineer().post("/environments/{environment}/plan", proposal(changes, rolling: rolling))
+}
+
+pub fn ask_rolling_plan(changes: Str, environment: Str = "production") -> Reply {
+  ask_plan(changes, environment, rolling: "true")
 }
 
 pub fn running(environment: Str = "production") -> Text {
   engineer().get("/environments/{environment}").json_at("running")
-}
-
-pub fn ask_plan(changes: Str, environment: Str = "production") -> Reply {
-  engineer().post("/environments/{environment}/plan", proposal(changes))
-}
-
-// `rolling` is a JSON value.
-pub fn rolling_proposal(changes: Str, rolling: Str = "true") -> Text {
-  `{"changes":{` + changes + `},"rolling":` + rolling + "}"
-}
-
-pub fn ask_rolling_plan(changes: Str, environment: Str = "production") -> Reply {
-  engineer().post("/environments/{environment}/plan", rolling_proposal(changes))
-}
-
-pub fn unused_in(reply: Reply) -> List<Text> {
-  List.filled_by(reply.int_at("unused.size"), at => reply.text_at("unused.{at}.field"))
 }
 
 pub fn unused(environment: Str) -> List<Text> {
