@@ -4,24 +4,9 @@ import tasks
 import server/scenarios { Reply, power_loss, start }
 import ./test_helpers/replies { breaks_in, conflicts_in, readers_in, unused_in }
 import ./test_helpers/scenes { ask_plan, deploy, engineer, manager, publish, running, unused }
+import ./test_helpers/shop { publish_like_orders_3, with_canary }
 
 with scenarios
-
-// Production runs orders 1, and billing 1 and 2. Only billing 1 reads `fax`.
-fn with_canary(scene: fn()) {
-  scenes.with_server(() => {
-    publish("orders", "1", sends: ["id", "fax"])
-    publish("orders", "2", sends: ["id", "email"])
-    publish("orders", "3", sends: ["id", "fax", "email"])
-    publish("orders", "10", sends: ["id", `fax "optional":true`, "email"])
-    publish("billing", "1", reads: ["orders.id", "orders.fax"])
-    publish("billing", "2", reads: ["orders.id"])
-    publish("billing", "3", reads: ["orders.id", "orders.email"])
-    reply = deploy(`"orders":"1","billing":["2","1"]`)
-    expect reply.status() == 200 and reply.body == `{"running":{"orders":"1","billing":["1","2"]}}`
-    scene()
-  })
-}
 
 fn readers(field: Str) -> Reply {
   engineer().get("/environments/production/readers?producer=orders&message=M&field={field}")
@@ -45,7 +30,7 @@ test "each recorded version outlasts a restart, counts as a reader and can't be 
     expect readers("id").json_at("readers")
       == `[{"consumer":"billing","version":"1"},{"consumer":"billing","version":"2"}]`
     expect readers("fax").json_at("readers") == `[{"consumer":"billing","version":"1"}]`
-    expect unused("production") == []
+    expect unused("production") == ["note"]
     expect remove("billing", "1") == 409 and remove("billing", "2") == 409
   })
 }
@@ -65,6 +50,7 @@ test "readers are sorted by the bytes of the consumer's name, and then of its ve
 
 test "a refusal names each reader's version, and the producer's only if it would run several" {
   with_canary(() => {
+    publish("orders", "10", sends: ["id", `fax "optional":true`, "email"])
     expect refused(`"orders":"2"`) == ["billing 1 fax not_sent"]
     expect deploy(`"orders":["2"]`).body == deploy(`"orders":"2"`).body
     expect refused(`"orders":["1","2"]`) == ["billing 1 fax not_sent by 2"]
@@ -82,7 +68,7 @@ test "a refusal names each reader's version, and the producer's only if it would
 test "one step takes a service from all the versions that run to all that are proposed" {
   with_canary(() => {
     plan = ask_plan(`"orders":["2","1"],"billing":["2"]`)
-    expect plan.text_at("verdict") == "safe" and unused_in(plan) == ["email"]
+    expect plan.text_at("verdict") == "safe" and unused_in(plan) == ["note", "email"]
     expect plan.json_at("order")
       == `[{"service":"billing","version":"2"},{"service":"orders","version":["1","2"]}]`
   })
@@ -92,7 +78,7 @@ test "a field that only some versions send is listed as sent, but can't be read 
   with_canary(() => {
     expect readers("email").status() == 404
     expect deploy(`"orders":["1","3"]`).status() == 200
-    expect readers("email").body == `{"readers":[]}` and unused("production") == ["email"]
+    expect readers("email").body == `{"readers":[]}` and unused("production") == ["note", "email"]
 
     too_soon = ask_plan(`"billing":"3"`)
     expect too_soon.text_at("verdict") == "breaks_consumers"
@@ -119,11 +105,11 @@ test "a conflict names the producer's version only if several run at that moment
 
 test "four versions may run, and a list that's malformed or unregistered records nothing" {
   with_canary(() => {
+    publish_like_orders_3(["4", "10"])
     four = `{"orders":["1","10","2","3"]}`
     expect deploy(`"orders":["1","2","3","10"]`, "testing").json_at("running") == four
-    expect unused("testing") == ["email"] and remove("orders", "3") == 409
+    expect unused("testing") == ["note", "email"] and remove("orders", "3") == 409
 
-    publish("orders", "4", sends: ["id", "fax", "email"])
     for (list, status, error, field) in [
       (`[]`, 400, "bad_request", "changes.orders"),
       (`["1","1"]`, 400, "bad_request", "changes.orders"),
@@ -173,8 +159,8 @@ test "a malformed list's field begins with its service's name, whatever that is"
   })
 }
 
-// A store from a build that recorded one version of each service, without its padding. It has the
-// contracts that `with_canary` registers.
+// A store from a build that recorded one version of each service, without its padding. Production
+// runs orders 1 and billing 1, and testing runs orders 2. Billing 2 is registered too.
 const old_data = embed "../test/one-version-data/"
 
 test "data that was saved with one version of each service still opens, and can take several" {

@@ -4,20 +4,9 @@ import server/scenarios { Reply, power_loss, start }
 import ./test_helpers/replies { list_in, unused_in }
 import ./test_helpers/samples { read_json }
 import ./test_helpers/scenes { ask_plan, deploy, engineer, proposal, publish, running, unused }
+import ./test_helpers/shop { with_shop }
 
 with scenarios
-
-// Production runs orders 1 and billing 1, which reads the field that orders 2 drops.
-fn with_shop(scene: fn()) {
-  scenes.with_server(() => {
-    publish("orders", "1", sends: ["id", "total", "fax"])
-    publish("orders", "2", sends: ["id", "cents"])
-    publish("billing", "1", reads: ["orders.id", "orders.total"])
-    publish("billing", "2", reads: ["orders.id"])
-    expect deploy(`"orders":"1","billing":"1"`).status() == 200
-    scene()
-  })
-}
 
 test "a breaking deployment is refused, names the field and records nothing" {
   with_shop(() => {
@@ -25,7 +14,7 @@ test "a breaking deployment is refused, names the field and records nothing" {
     expect refusal.status() == 409
     expect refusal.json_at("breaks")
       == `[{"consumer":"billing","version":"1","producer":"orders","message":"M",`
-        + `"field":"total","problem":"not_sent","detail":"it wouldn't be sent"}]`
+        + `"field":"fax","problem":"not_sent","detail":"it wouldn't be sent"}]`
     expect running() == `{"billing":"1","orders":"1"}`
   })
 }
@@ -33,7 +22,7 @@ test "a breaking deployment is refused, names the field and records nothing" {
 test "a consumer blocks a change only where it runs, and only while it does" {
   with_shop(() => {
     expect deploy(`"orders":"2"`, "testing").status() == 200
-    expect deploy(`"billing":"1"`, "testing").text_at("breaks.0.field") == "total"
+    expect deploy(`"billing":"1"`, "testing").text_at("breaks.0.field") == "fax"
     expect deploy(`"billing":null`).status() == 200
     expect deploy(`"orders":"2"`).status() == 200
     expect running() == `{"orders":"2"}` and running("testing") == `{"orders":"2"}`
@@ -72,7 +61,10 @@ test "of two deployments that are each safe alone, only one is recorded" {
 }
 
 test "whatever fails, a deployment is recorded whole or not at all, and kept once acknowledged" {
+  // The faults that can hit a save depend on what the store has saved so far.
+  earlier_saves = each(0..4)
   with_shop(() => {
+    for version in 0..earlier_saves { publish("audit", "{version}", reads: ["orders.id"]) }
     reply = simulate(() => deploy(`"orders":"2","billing":"2"`))
     power_loss()
     start([])
@@ -84,11 +76,11 @@ test "whatever fails, a deployment is recorded whole or not at all, and kept onc
 test "a field is unused once its last reader has gone" {
   with_shop(() => {
     expect engineer().get("/environments/production/unused").body
-      == `{"unused":[{"producer":"orders","message":"M","field":"fax"}]}`
+      == `{"unused":[{"producer":"orders","message":"M","field":"note"}]}`
     expect deploy(`"orders":"1"`, "testing").status() == 200
-    expect unused("testing") == ["fax"]
+    expect unused("testing") == ["note"]
     expect deploy(`"billing":"2"`).status() == 200
-    expect unused("production") == ["total", "fax"] and unused("testing") == ["total", "fax"]
+    expect unused("production") == ["fax", "note"] and unused("testing") == ["fax", "note"]
   })
 }
 
@@ -143,7 +135,7 @@ test "a plan orders the steps, and records nothing" {
     expect ask_plan(`"orders":"2","billing":"2"`).body
       == `{"verdict":"safe","order":[{"service":"billing","version":"2"},`
         + `{"service":"orders","version":"2"}],"breaks":[],"conflicts":[],`
-        + `"unused":[{"producer":"orders","message":"M","field":"cents"}]}`
+        + `"unused":[{"producer":"orders","message":"M","field":"email"}]}`
     expect ask_plan(`"orders":null,"billing":null`).json_at("order")
       == `[{"service":"billing","version":null},{"service":"orders","version":null}]`
     expect running() == `{"billing":"1","orders":"1"}`
@@ -162,18 +154,17 @@ test "a plan names the readers that would break, and offers no order" {
 test "a plan doesn't call a field unused while its reader still runs" {
   with_shop(() => {
     expect ask_plan(`"billing":null`).json_at("unused")
-      == `[{"producer":"orders","message":"M","field":"fax"}]`
+      == `[{"producer":"orders","message":"M","field":"note"}]`
   })
 }
 
 test "changes that have no safe order are explained, and can be recorded together" {
   with_shop(() => {
-    publish("billing", "3", reads: ["orders.cents"])
     reply = ask_plan(`"orders":"2","billing":"3"`)
     expect reply.text_at("verdict") == "no_safe_order" and reply.int_at("conflicts.size") == 2
     expect reply.text_at("conflicts.1.step") == "orders"
       and reply.text_at("conflicts.1.before") == "billing"
-      and reply.text_at("conflicts.1.breaks.field") == "total"
+      and reply.text_at("conflicts.1.breaks.field") == "fax"
     expect deploy(`"orders":"2","billing":"3"`).status() == 200
   })
 }
@@ -182,8 +173,8 @@ test "a field's readers are those that run, and a misspelled field isn't taken f
   with_shop(() => {
     path = "/environments/production/readers?producer=orders&message=M&field="
     expect engineer().get("{path}id").body == `{"readers":[{"consumer":"billing","version":"1"}]}`
-    expect engineer().get("{path}fax").body == `{"readers":[]}`
-    expect engineer().get("{path}totl").status() == 404
+    expect engineer().get("{path}note").body == `{"readers":[]}`
+    expect engineer().get("{path}fx").status() == 404
   })
 }
 

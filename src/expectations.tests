@@ -2,24 +2,11 @@
 import tasks
 import server/scenarios { Reply }
 import ./test_helpers/scenes { deploy, engineer, proposal, publish, running, unused }
+import ./test_helpers/shop { with_canary, with_shop_contracts }
 
 with scenarios
 
-const with_the_canary = `{"billing":["1","3"],"orders":"1"}`
-
-// Production runs orders 1, billing 1, and a canary of billing 3, which alone reads `fax`.
-fn with_canary(scene: fn()) {
-  scenes.with_server(() => {
-    publish("orders", "1", sends: ["id", "fax"])
-    publish("orders", "2", sends: ["id"])
-    for version in ["1", "2"] { publish("billing", version, reads: ["orders.id"]) }
-    publish("billing", "3", reads: ["orders.id", "orders.fax"])
-    expect deploy(`"orders":"1","billing":"1"`, expected: `{"orders":null,"billing":null}`).status()
-      == 200
-    expect deploy(`"billing":["1","3"]`, expected: `{"billing":["1"]}`).status() == 200
-    scene()
-  })
-}
+const with_the_canary = `{"billing":["1","2"],"orders":"1"}`
 
 fn expect_mismatch(reply: Reply, running_now: Str = with_the_canary) {
   expect reply.status() == 409
@@ -27,16 +14,27 @@ fn expect_mismatch(reply: Reply, running_now: Str = with_the_canary) {
     == `{"error":"not_as_expected","message":"Nothing was recorded.","running":` + running_now + "}"
 }
 
+test "expect may have null for a service that doesn't run, and a list for one version" {
+  with_shop_contracts(() => {
+    nothing = `{"orders":null,"billing":null}`
+    expect deploy(`"orders":"1","billing":"1"`, expected: nothing).status() == 200
+    expect deploy(`"billing":["1","2"]`, expected: `{"billing":["1"]}`).status() == 200
+    expect running() == with_the_canary
+  })
+}
+
 test "a step of an older plan doesn't take a canary off the record" {
   with_canary(() => {
-    expect_mismatch(deploy(`"billing":["1","2"]`, expected: `{"billing":"1"}`))
-    expect running() == with_the_canary and unused("production") == []
+    // The plan was made while billing 2 ran alone. Its step would leave `fax` unused.
+    publish("billing", "4", reads: ["orders.id"])
+    expect_mismatch(deploy(`"billing":["2","4"]`, expected: `{"billing":"2"}`))
+    expect running() == with_the_canary and unused("production") == ["note"]
   })
 }
 
 test "a mismatch may be of any service, and comes before 422 and breaks_consumers" {
   with_canary(() => {
-    expect_mismatch(deploy(`"orders":"2"`, expected: `{"billing":"3"}`))
+    expect_mismatch(deploy(`"orders":"2"`, expected: `{"billing":"1"}`))
     expect_mismatch(deploy(`"orders":"9"`, expected: `{"billing":null}`))
     expect_mismatch(deploy("", expected: `{"orders":"9"}`))
     expect_mismatch(deploy("", expected: `{"orders":"1","billing":["1","2","3"]}`))
@@ -46,14 +44,15 @@ test "a mismatch may be of any service, and comes before 422 and breaks_consumer
 
 test "if what's expected runs, a deployment is answered as any other is" {
   with_canary(() => {
-    expected = `{"billing":["3","1"],"unknown":null}`
+    publish("billing", "4", reads: ["orders.id"])
+    expected = `{"billing":["2","1"],"unknown":null}`
     for (changes, status) in [(`"orders":"2"`, 409), (`"orders":"9"`, 422)] {
       reply = deploy(changes, expected: expected)
       expect reply.status() == status and reply.body == deploy(changes).body
     }
 
-    expect deploy(`"billing":["1","2","3"]`, expected: expected).status() == 200
-    expect running() == `{"billing":["1","2","3"],"orders":"1"}`
+    expect deploy(`"billing":["1","2","4"]`, expected: expected).status() == 200
+    expect running() == `{"billing":["1","2","4"],"orders":"1"}`
   })
 }
 
@@ -82,11 +81,10 @@ test "expect has the form of changes, and a plan doesn't take it" {
 
 fn race_expecting_the_same(count: Size) {
   with_canary(() => {
-    expect deploy(`"billing":["1","2","3"]`).status() == 200
     rivals = List.filled_by(count, at => "\"billing\":\"{1 + at % 2}\"")
     replies = simulate(
       only: [],
-      () => tasks.map(rivals, changes => deploy(changes, expected: `{"billing":["1","2","3"]}`)),
+      () => tasks.map(rivals, changes => deploy(changes, expected: `{"billing":["1","2"]}`)),
     )
     winner = replies.find_where(reply => reply.status() == 200) else panic("none was recorded")
     expect running() == "\{{rivals[winner]},\"orders\":\"1\"}"

@@ -2,13 +2,14 @@
 import server/scenarios { Reply }
 import ./test_helpers/replies { breaks_in }
 import ./test_helpers/scenes { ask_plan, ask_rolling_plan, deploy, publish }
+import ./test_helpers/shop { with_shop }
 
 with scenarios
 
 // Each of w and x sends one field and reads it from itself. It's `new` in version 2, and `old` in
-// the others. Production runs version 1 of both, beside orders and its reader.
+// the others. Production runs version 1 of both, beside the shop.
 fn with_workers(scene: fn()) {
-  scenes.with_server(() => {
+  with_shop(() => {
     for service in ["w", "x"] {
       for number in 1..=6 {
         field = if number == 2 { "new" } else { "old" }
@@ -16,9 +17,7 @@ fn with_workers(scene: fn()) {
       }
     }
 
-    publish("orders", "1", sends: ["id"])
-    publish("billing", "1", reads: ["orders.id"])
-    expect deploy(`"orders":"1","billing":"1","w":"1","x":"1"`).status() == 200
+    expect deploy(`"w":"1","x":"1"`).status() == 200
     scene()
   })
 }

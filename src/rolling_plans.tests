@@ -4,31 +4,9 @@ import ./test_helpers/replies { order_in, unused_in }
 import ./test_helpers/scenes {
   ask_plan, ask_rolling_plan, deploy, manager, publish, proposal, running,
 }
+import ./test_helpers/shop { publish_like_orders_3, with_shop, with_shop_contracts }
 
 with scenarios
-
-fn with_contracts(scene: fn()) {
-  scenes.with_server(() => {
-    publish("orders", "1", sends: ["id", "fax"])
-    publish("orders", "2", sends: ["id", "email"])
-    for version in ["3", "4", "5", "10"] {
-      publish("orders", version, sends: ["id", "fax", "email"])
-    }
-
-    publish("billing", "1", reads: ["orders.id", "orders.fax"])
-    publish("billing", "2", reads: ["orders.id"])
-    publish("billing", "3", reads: ["orders.id", "orders.email"])
-    scene()
-  })
-}
-
-// Production runs orders 1 and billing 1.
-fn with_shop(scene: fn()) {
-  with_contracts(() => {
-    expect deploy(`"billing":"1","orders":"1"`).status() == 200
-    scene()
-  })
-}
 
 // The steps of a rolling plan that has to be safe.
 fn steps(changes: Str, at_once: Str = "[]", environment: Str = "production") -> List<Text> {
@@ -38,7 +16,7 @@ fn steps(changes: Str, at_once: Str = "[]", environment: Str = "production") -> 
 }
 
 test "starting a service is one step" {
-  with_contracts(() => {
+  with_shop_contracts(() => {
     expect steps(`"billing":"1","orders":"1"`) == [`orders "1"`, `billing "1"`]
   })
 }
@@ -98,6 +76,7 @@ test "a rolling plan that isn't safe is the plain plan, with empty at_once and o
 
 test "only dropping versions is one step, and an overlap may have four" {
   with_shop(() => {
+    publish_like_orders_3(["4", "10"])
     expect deploy(`"orders":["1","3","4"]`).status() == 200
     expect steps(`"orders":"3"`) == [`orders "3"`]
     expect steps(`"orders":["4","10"]`) == [`orders ["1","10","3","4"]`, `orders ["10","4"]`]
@@ -106,6 +85,7 @@ test "only dropping versions is one step, and an overlap may have four" {
 
 test "a change whose overlap would have five versions is one step, and at_once names it" {
   with_shop(() => {
+    publish_like_orders_3(["4", "5", "10"])
     expect deploy(`"orders":["1","3","4"]`).status() == 200
     changes = `"billing":"3","orders":["5","10"]`
     expect steps(changes, at_once: `["orders"]`)
