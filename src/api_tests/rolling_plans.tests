@@ -1,10 +1,10 @@
 // Rolling plans, as the server answers them.
 import server/scenarios
-import ./test_helpers/replies { order_in, unused_in }
-import ./test_helpers/scenes {
+import ../test_helpers/replies { order_in, unused_in }
+import ../test_helpers/scenes {
   ask_plan, ask_rolling_plan, deploy, manager, publish, proposal, running,
 }
-import ./test_helpers/shop { publish_like_orders_3, with_shop, with_shop_contracts }
+import ../test_helpers/shop { publish_like_orders_3, with_shop, with_shop_contracts }
 
 with scenarios
 

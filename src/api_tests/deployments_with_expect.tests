@@ -1,8 +1,8 @@
 // Deployments that say what they expect to be running.
 import tasks
 import server/scenarios { Reply }
-import ./test_helpers/scenes { deploy, engineer, proposal, publish, running, unused }
-import ./test_helpers/shop { with_canary, with_shop_contracts }
+import ../test_helpers/scenes { deploy, engineer, proposal, publish, running, unused }
+import ../test_helpers/shop { with_canary, with_shop_contracts }
 
 with scenarios
 

@@ -2,9 +2,9 @@
 import json
 import tasks
 import server/scenarios { Reply, power_loss, start }
-import ./test_helpers/replies { breaks_in, conflicts_in, readers_in, unused_in }
-import ./test_helpers/scenes { ask_plan, deploy, engineer, manager, publish, running, unused }
-import ./test_helpers/shop { publish_like_orders_3, with_canary }
+import ../test_helpers/replies { breaks_in, conflicts_in, readers_in, unused_in }
+import ../test_helpers/scenes { ask_plan, deploy, engineer, manager, publish, running, unused }
+import ../test_helpers/shop { publish_like_orders_3, with_canary }
 
 with scenarios
 
@@ -161,10 +161,10 @@ test "a malformed list's field begins with its service's name, whatever that is"
 
 // A store from a build that recorded one version of each service, without its padding. Production
 // runs orders 1 and billing 1, and testing runs orders 2. Billing 2 is registered too.
-const old_data = embed "../test/one-version-data/"
+const store_with_single_versions = embed "../../test/store-with-single-versions/"
 
 test "data that was saved with one version of each service still opens, and can take several" {
-  scenes.with_saved_data(old_data, () => {
+  scenes.with_saved_data(store_with_single_versions, () => {
     expect running() == `{"billing":"1","orders":"1"}` and running("testing") == `{"orders":"2"}`
     expect deploy(`"billing":["1","2"]`).status() == 200
     power_loss()

@@ -1,8 +1,8 @@
 // The fields that would break if a service in `at_once` were rolled out anyway.
 import server/scenarios { Reply }
-import ./test_helpers/replies { breaks_in }
-import ./test_helpers/scenes { ask_plan, ask_rolling_plan, deploy, publish }
-import ./test_helpers/shop { with_shop }
+import ../test_helpers/replies { breaks_in }
+import ../test_helpers/scenes { ask_plan, ask_rolling_plan, deploy, publish }
+import ../test_helpers/shop { with_shop }
 
 with scenarios
 

@@ -2,9 +2,9 @@
 import json
 import random { Rng }
 import server/scenarios
-import ./test_helpers/draws
-import ./test_helpers/model { Declared, Read, Sent }
-import ./test_helpers/scenes { engineer, register, with_server }
+import ../test_helpers/draws
+import ../test_helpers/model { Declared, Read, Sent }
+import ../test_helpers/scenes { engineer, register, with_server }
 
 with scenarios
 

@@ -1,10 +1,10 @@
 import json { Json }
 import tasks
 import server/scenarios { Reply, power_loss, start }
-import ./test_helpers/replies { list_in, unused_in }
-import ./test_helpers/samples { read_json }
-import ./test_helpers/scenes { ask_plan, deploy, engineer, proposal, publish, running, unused }
-import ./test_helpers/shop { with_shop }
+import ../test_helpers/replies { list_in, unused_in }
+import ../test_helpers/samples { read_json }
+import ../test_helpers/scenes { ask_plan, deploy, engineer, proposal, publish, running, unused }
+import ../test_helpers/shop { with_shop }
 
 with scenarios
 

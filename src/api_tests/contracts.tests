@@ -1,7 +1,8 @@
+// Registering, showing, listing and removing versions.
 import tasks
 import server/scenarios { anonymous, power_loss, start }
-import ./test_helpers/samples { contract_json }
-import ./test_helpers/scenes { deploy, engineer, manager, publish, with_server }
+import ../test_helpers/samples { contract_json }
+import ../test_helpers/scenes { deploy, engineer, manager, publish, register, with_server }
 
 with scenarios
 
@@ -9,13 +10,13 @@ const sends_id = `{"sends":{"Order":{"id":{"type":"string"}}}}`
 
 test "a contract can be sent again, but not changed, even after a power loss" {
   with_server(() => {
-    expect scenes.register("orders", "1", sends_id).status() == 201
+    expect register("orders", "1", sends_id).status() == 201
     power_loss()
     start([])
-    expect scenes.register("orders", "1", sends_id).status() == 200
-    expect scenes.register("orders", "1", `{}`).text_at("error") == "version_taken"
-    expect scenes.register("orders", "2", `{}`).status() == 201
-    expect scenes.register("orders", "3", `{"sends":{"Order":{}},"reads":[]}`).status() == 201
+    expect register("orders", "1", sends_id).status() == 200
+    expect register("orders", "1", `{}`).text_at("error") == "version_taken"
+    expect register("orders", "2", `{}`).status() == 201
+    expect register("orders", "3", `{"sends":{"Order":{}},"reads":[]}`).status() == 201
   })
 }
 
@@ -23,7 +24,7 @@ test "a contract can be sent again with its reads in another order" {
   with_server(() => {
     publish("billing", "1", reads: ["orders.id", "orders.total"])
     reordered = contract_json(reads: ["orders.total", "orders.id"])
-    expect scenes.register("billing", "1", reordered).status() == 200
+    expect register("billing", "1", reordered).status() == 200
   })
 }
 
@@ -53,10 +54,10 @@ test "a contract that makes no sense is refused" {
       `{"sends":{"Order":{"tags[]":{"type":"string"},"tags":{"type":"object"}}}}`,
       contract_json(reads: ["orders.id", "orders.id"]),
     ] {
-      expect scenes.register("orders", "1", contract).status() == 400
+      expect register("orders", "1", contract).status() == 400
     }
 
-    expect scenes.register("-orders", "1", sends_id).status() == 404
+    expect register("-orders", "1", sends_id).status() == 404
   })
 }
 
@@ -65,8 +66,8 @@ test "a version sends and reads at most 1,000 fields" {
     for (count, status) in [(1_001, 400), (1_000, 201)] {
       sends = List.filled_by(count, i => `"M{i}":{"id":{"type":"string"}}`.replace(`{i}`, "{i}"))
       reads = List.filled_by(count, i => "orders.f{i}")
-      expect scenes.register("a", "1", `{"sends":{` + sends.join(",") + "}}").status() == status
-      expect scenes.register("b", "1", contract_json(reads: reads)).status() == status
+      expect register("a", "1", `{"sends":{` + sends.join(",") + "}}").status() == status
+      expect register("b", "1", contract_json(reads: reads)).status() == status
     }
   })
 }
@@ -74,7 +75,7 @@ test "a version sends and reads at most 1,000 fields" {
 test "versions are shown, and listed in pages" {
   with_server(() => {
     for (service, version) in [("orders", "1"), ("orders", "2"), ("orders-eu", "1")] {
-      expect scenes.register(service, version, sends_id).status() == 201
+      expect register(service, version, sends_id).status() == 201
     }
 
     expect engineer().get("/services/orders/versions/2").text_at("sends.Order.id.type") == "string"

@@ -2,10 +2,10 @@
 import json
 import random { Rng }
 import server/scenarios { Reply }
-import ./test_helpers/draws
-import ./test_helpers/model { Declared, Sent }
-import ./test_helpers/samples { contract_json }
-import ./test_helpers/scenes { engineer, manager, register, with_server }
+import ../test_helpers/draws
+import ../test_helpers/model { Declared, Sent }
+import ../test_helpers/samples { contract_json }
+import ../test_helpers/scenes { engineer, manager, register, with_server }
 
 with scenarios
 

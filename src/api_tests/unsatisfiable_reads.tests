@@ -1,9 +1,9 @@
 // Contracts with a read that no producer could satisfy.
 import json
 import server/scenarios { Reply }
-import ./test_helpers/model { Declared, Read, Sent }
-import ./test_helpers/samples { contract_json }
-import ./test_helpers/scenes { ask_plan, deploy, engineer, manager, register, with_server }
+import ../test_helpers/model { Declared, Read, Sent }
+import ../test_helpers/samples { contract_json }
+import ../test_helpers/scenes { ask_plan, deploy, engineer, manager, register, with_server }
 
 with scenarios
 
@@ -70,10 +70,10 @@ test "a read is accepted exactly when the model finds a way to send its field" {
 
 // A store from a build that accepted `reading_status(contradiction)` as mail 1, without its
 // padding.
-const old_data = embed "../test/old-data/"
+const store_with_unsatisfiable_read = embed "../../test/store-with-unsatisfiable-read/"
 
 test "such a contract in saved data is shown, listed, judged and removed, but not taken again" {
-  scenes.with_saved_data(old_data, () => {
+  scenes.with_saved_data(store_with_unsatisfiable_read, () => {
     read = `{"producer":"orders","message":"OrderPlaced","field":`
     expect engineer().get(mail_1).body
       == `{"sends":{},"reads":[`
