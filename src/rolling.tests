@@ -1,3 +1,4 @@
+// How `rollout_of` takes a single step. Whole plans are in api_tests/rolling_plans.tests.
 import json
 import ./test_helpers/samples { contract_of }
 

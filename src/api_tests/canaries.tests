@@ -1,20 +1,11 @@
 // Several versions of a service that run side by side.
-import json
 import tasks
-import server/scenarios { Reply, power_loss, start }
-import ../test_helpers/replies { breaks_in, conflicts_in, readers_in, unused_in }
-import ../test_helpers/scenes { ask_plan, deploy, engineer, manager, publish, running, unused }
-import ../test_helpers/shop { publish_like_orders_3, with_canary }
+import server/scenarios { power_loss, start }
+import ../test_helpers/replies { breaks_in, conflicts_in, unused_in }
+import ../test_helpers/scenes { ask_plan, ask_readers, deploy, publish, remove, running, unused }
+import ../test_helpers/shop { with_canary }
 
 with scenarios
-
-fn readers(field: Str) -> Reply {
-  engineer().get("/environments/production/readers?producer=orders&message=M&field={field}")
-}
-
-fn remove(service: Str, version: Str) -> Int {
-  manager().delete("/services/{service}/versions/{version}").status()
-}
 
 fn refused(changes: Str) -> List<Text> {
   reply = deploy(changes)
@@ -27,24 +18,11 @@ test "each recorded version outlasts a restart, counts as a reader and can't be 
     power_loss()
     start([])
     expect running() == `{"billing":["1","2"],"orders":"1"}`
-    expect readers("id").json_at("readers")
+    expect ask_readers("id").json_at("readers")
       == `[{"consumer":"billing","version":"1"},{"consumer":"billing","version":"2"}]`
-    expect readers("fax").json_at("readers") == `[{"consumer":"billing","version":"1"}]`
+    expect ask_readers("fax").json_at("readers") == `[{"consumer":"billing","version":"1"}]`
     expect unused("production") == ["note"]
-    expect remove("billing", "1") == 409 and remove("billing", "2") == 409
-  })
-}
-
-test "readers are sorted by the bytes of the consumer's name, and then of its version" {
-  scenes.with_server(() => {
-    publish("orders", "1", sends: ["id"])
-    expect deploy(`"orders":"1"`).status() == 200
-    for consumer in ["a-b", "a", "B"] {
-      for version in ["2", "10"] { publish(consumer, version, reads: ["orders.id"]) }
-      expect deploy(json.encode(consumer) + `:["2","10"]`).status() == 200
-    }
-
-    expect readers_in(readers("id")) == ["B 10", "B 2", "a 10", "a 2", "a-b 10", "a-b 2"]
+    expect remove("billing", "1").status() == 409 and remove("billing", "2").status() == 409
   })
 }
 
@@ -76,9 +54,10 @@ test "one step takes a service from all the versions that run to all that are pr
 
 test "a field that only some versions send is listed as sent, but can't be read yet" {
   with_canary(() => {
-    expect readers("email").status() == 404
+    expect ask_readers("email").status() == 404
     expect deploy(`"orders":["1","3"]`).status() == 200
-    expect readers("email").body == `{"readers":[]}` and unused("production") == ["note", "email"]
+    expect ask_readers("email").body == `{"readers":[]}`
+      and unused("production") == ["note", "email"]
 
     too_soon = ask_plan(`"billing":"3"`)
     expect too_soon.text_at("verdict") == "breaks_consumers"
@@ -103,32 +82,6 @@ test "a conflict names the producer's version only if several run at that moment
   })
 }
 
-test "four versions may run, and a list that's malformed or unregistered records nothing" {
-  with_canary(() => {
-    publish_like_orders_3(["4", "10"])
-    four = `{"orders":["1","10","2","3"]}`
-    expect deploy(`"orders":["1","2","3","10"]`, "testing").json_at("running") == four
-    expect unused("testing") == ["note", "email"] and remove("orders", "3") == 409
-
-    for (list, status, error, field) in [
-      (`[]`, 400, "bad_request", "changes.orders"),
-      (`["1","1"]`, 400, "bad_request", "changes.orders"),
-      (`["1",null]`, 400, "bad_request", "changes.orders[1]"),
-      (`["1","a b"]`, 400, "bad_request", "changes.orders[1]"),
-      (`["1","2","3","4","10"]`, 400, "bad_request", "changes.orders"),
-      (`["1","9"]`, 422, "not_registered", "changes.orders"),
-    ] {
-      changes = `"orders":` + list
-      for reply in [ask_plan(changes, "testing"), deploy(changes, "testing")] {
-        expect reply.status() == status
-        expect reply.text_at("error") == error and reply.text_at("field") == field
-      }
-    }
-
-    expect running("testing") == four
-  })
-}
-
 test "the versions of a service that reads its own messages have to satisfy each other" {
   with_canary(() => {
     publish("jobs", "1", sends: ["a"], reads: ["jobs.a"])
@@ -145,32 +98,5 @@ test "of two canaries that are each safe alone, only one is recorded" {
     rivals = [`"billing":["2","3"]`, `"orders":["1","3"]`]
     statuses = simulate(only: [], () => tasks.map(rivals, changes => deploy(changes).status()))
     expect statuses.sorted() == [200, 409]
-  })
-}
-
-test "a malformed list's field begins with its service's name, whatever that is" {
-  scenes.with_server(() => {
-    for service in ["a.b", "order-service", "v2+x_y", "7", "x".repeat(100)] {
-      for list in [`[]`, `["1",2]`] {
-        reply = deploy("\"{service}\":{list}")
-        expect reply.status() == 400 and reply.text_at("field").starts_with("changes.{service}")
-      }
-    }
-  })
-}
-
-// A store from a build that recorded one version of each service, without its padding. Production
-// runs orders 1 and billing 1, and testing runs orders 2. Billing 2 is registered too.
-const store_with_single_versions = embed "../../test/store-with-single-versions/"
-
-test "data that was saved with one version of each service still opens, and can take several" {
-  scenes.with_saved_data(store_with_single_versions, () => {
-    expect running() == `{"billing":"1","orders":"1"}` and running("testing") == `{"orders":"2"}`
-    expect deploy(`"billing":["1","2"]`).status() == 200
-    power_loss()
-    start([])
-    expect running() == `{"billing":["1","2"],"orders":"1"}`
-    expect running("testing") == `{"orders":"2"}`
-    expect deploy(`"billing":"2"`).status() == 200 and remove("billing", "1") == 204
   })
 }

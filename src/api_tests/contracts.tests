@@ -2,7 +2,7 @@
 import tasks
 import server/scenarios { anonymous, power_loss, start }
 import ../test_helpers/samples { contract_json }
-import ../test_helpers/scenes { deploy, engineer, manager, publish, register, with_server }
+import ../test_helpers/scenes { deploy, engineer, manager, publish, register, remove, with_server }
 
 with scenarios
 
@@ -90,14 +90,13 @@ test "versions are shown, and listed in pages" {
 
 test "a manager can remove a version once it runs nowhere" {
   with_server(() => {
-    path = "/services/orders/versions/1"
     publish("orders", "1")
     expect deploy(`"orders":"1"`, "testing").status() == 200
-    expect manager().delete(path).text_at("error") == "version_running"
+    expect remove("orders", "1").text_at("error") == "version_running"
     expect deploy(`"orders":null`, "testing").status() == 200
-    expect engineer().delete(path).status() == 403
-    expect manager().delete(path).status() == 204
-    expect manager().delete(path).status() == 404
+    expect engineer().delete("/services/orders/versions/1").status() == 403
+    expect remove("orders", "1").status() == 204
+    expect remove("orders", "1").status() == 404
   })
 }
 
@@ -106,10 +105,7 @@ test "a version that's removed and deployed at once is only one of the two" {
     publish("orders", "1")
     statuses = simulate(
       only: [],
-      () => tasks.all(
-        () => manager().delete("/services/orders/versions/1").status(),
-        () => deploy(`"orders":"1"`).status(),
-      ),
+      () => tasks.all(() => remove("orders", "1").status(), () => deploy(`"orders":"1"`).status()),
     )
     expect statuses is (204, 422) | (409, 200)
   })

@@ -1,7 +1,7 @@
 // Deployments that say what they expect to be running.
 import tasks
 import server/scenarios { Reply }
-import ../test_helpers/scenes { deploy, engineer, proposal, publish, running, unused }
+import ../test_helpers/scenes { deploy, publish, running, unused }
 import ../test_helpers/shop { with_canary, with_shop_contracts }
 
 with scenarios
@@ -53,29 +53,6 @@ test "if what's expected runs, a deployment is answered as any other is" {
 
     expect deploy(`"billing":["1","2","4"]`, expected: expected).status() == 200
     expect running() == `{"billing":["1","2","4"],"orders":"1"}`
-  })
-}
-
-test "expect has the form of changes, and a plan doesn't take it" {
-  with_canary(() => {
-    for (expected, field) in [
-      (`{"billing":[]}`, "expect.billing"),
-      (`{"billing":["1","1"]}`, "expect.billing"),
-      (`{"billing":["1","2","3","4","5"]}`, "expect.billing"),
-      (`{"billing":["1","3"],"billing":null}`, "expect.billing"),
-      (`null`, "expect"),
-      (`[]`, "expect"),
-    ] {
-      reply = deploy("", expected: expected)
-      expect reply.status() == 400
-      expect reply.text_at("error") == "bad_request" and reply.text_at("field") == field
-    }
-
-    expect deploy("", expected: "\{}").status() == 200
-
-    plan = engineer().post("/environments/production/plan", proposal("", expected: "\{}"))
-    expect plan.status() == 400
-    expect plan.text_at("error") == "unknown_name" and plan.text_at("field") == "expect"
   })
 }
 

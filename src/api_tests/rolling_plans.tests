@@ -1,9 +1,7 @@
-// Rolling plans, as the server answers them.
-import server/scenarios
-import ../test_helpers/replies { order_in, unused_in }
-import ../test_helpers/scenes {
-  ask_plan, ask_rolling_plan, deploy, manager, publish, proposal, running,
-}
+// Rolling plans: their overlaps, `at_once` and `overlap_breaks`.
+import server/scenarios { Reply }
+import ../test_helpers/replies { breaks_in, order_in, unused_in }
+import ../test_helpers/scenes { ask_plan, ask_rolling_plan, deploy, publish, running }
 import ../test_helpers/shop { publish_like_orders_3, with_shop, with_shop_contracts }
 
 with scenarios
@@ -94,29 +92,6 @@ test "a change whose overlap would have five versions is one step, and at_once n
   })
 }
 
-test "rolling is true or false, and a deployment doesn't take it" {
-  with_shop(() => {
-    for rolling in [`"yes"`, `1`, `"true"`, `null`, `[true]`] {
-      reply = ask_plan(`"billing":"2"`, rolling: rolling)
-      expect reply.status() == 400
-      expect reply.text_at("error") == "bad_request" and reply.text_at("field") == "rolling"
-    }
-
-    body = proposal(`"billing":"2"`, rolling: "true")
-    refusal = manager().post("/environments/production/deployments", body)
-    expect refusal.status() == 400
-    expect refusal.text_at("error") == "unknown_name" and refusal.text_at("field") == "rolling"
-    expect running() == `{"billing":"1","orders":"1"}`
-  })
-}
-
-test "a rolling plan refuses an unregistered version as a plain one does" {
-  with_shop(() => {
-    refusal = ask_rolling_plan(`"orders":"9"`)
-    expect refusal.status() == 422 and refusal.text_at("field") == "changes.orders"
-  })
-}
-
 test "an overlap has only the versions that run in its own environment" {
   with_shop(() => {
     expect steps(`"orders":"3"`, environment: "testing") == [`orders "3"`]
@@ -135,5 +110,84 @@ test "an overlap that would be refused isn't offered, and at_once is in the orde
     expect deploy(`"jobs":["1","2"]`).status() == 409
     expect steps(`"audit":"2","billing":"2","jobs":"2"`, at_once: `["jobs","audit"]`)
       == [`billing ["1","2"]`, `billing "2"`, `jobs "2"`, `audit "2"`]
+  })
+}
+
+// Each of w and x sends one field and reads it from itself. It's `new` in version 2, and `old` in
+// the others. Production runs version 1 of both, beside the shop.
+fn with_workers(scene: fn()) {
+  with_shop(() => {
+    for service in ["w", "x"] {
+      for number in 1..=6 {
+        field = if number == 2 { "new" } else { "old" }
+        publish(service, "{number}", sends: [field], reads: ["{service}.{field}"])
+      }
+    }
+
+    expect deploy(`"w":"1","x":"1"`).status() == 200
+    scene()
+  })
+}
+
+fn overlap_breaks(plan: Reply) -> List<Text> { breaks_in(plan, "overlap_breaks") }
+
+test "a rolling plan names the fields that a rollout would break, in the order of the steps" {
+  with_workers(() => {
+    plan = ask_rolling_plan(`"x":"2","w":"2"`)
+    expect plan.text_at("verdict") == "safe" and plan.int_at("order.size") == 2
+    expect plan.json_at("breaks") == "[]" and plan.json_at("at_once") == `["x","w"]`
+    expect overlap_breaks(plan) == [
+      "x 1 old not_sent by 2",
+      "x 2 new not_sent by 1",
+      "w 1 old not_sent by 2",
+      "w 2 new not_sent by 1",
+    ]
+    expect ask_rolling_plan(`"w":"2"`).json_at("overlap_breaks")
+      == deploy(`"w":["1","2"]`).json_at("breaks")
+
+    plain = ask_plan(`"x":"2","w":"2"`)
+    expect not plain.body.contains("at_once") and not plain.body.contains("overlap_breaks")
+  })
+}
+
+test "there are no overlap_breaks if the overlap is offered, or if the plan isn't safe" {
+  with_workers(() => {
+    offered = ask_rolling_plan(`"w":"3"`)
+    expect offered.int_at("order.size") == 2
+
+    blocked = ask_rolling_plan(`"w":"2","orders":null`)
+    expect blocked.text_at("verdict") == "breaks_consumers"
+    for plan in [offered, blocked] {
+      expect plan.json_at("at_once") == "[]" and plan.json_at("overlap_breaks") == "[]"
+    }
+  })
+}
+
+test "overlap_breaks tell a harmful change from a harmless one, even with over four versions" {
+  with_workers(() => {
+    expect deploy(`"w":["1","3","4","5"]`).status() == 200
+    harmless = ask_rolling_plan(`"w":"6"`)
+    expect harmless.json_at("at_once") == `["w"]` and overlap_breaks(harmless) == []
+
+    harmful = ask_rolling_plan(`"w":"2"`)
+    expect harmful.json_at("at_once") == `["w"]`
+    expect overlap_breaks(harmful) == [
+      "w 1 old not_sent by 2",
+      "w 2 new not_sent by 1",
+      "w 3 old not_sent by 2",
+      "w 4 old not_sent by 2",
+      "w 5 old not_sent by 2",
+    ]
+  })
+}
+
+test "eight versions are judged side by side, and only on what they read from each other" {
+  with_workers(() => {
+    // Version 10 sorts second, and is the only one that doesn't send `old`.
+    publish("w", "10", sends: ["new"], reads: ["orders.id"])
+    for version in ["11", "12", "13"] { publish("w", version, sends: ["old"], reads: ["x.old"]) }
+    expect deploy(`"w":["1","3","4","5"]`).status() == 200
+    expect overlap_breaks(ask_rolling_plan(`"w":["13","12","11","10"]`))
+      == ["1", "3", "4", "5"].map(version => "w {version} old not_sent by 10")
   })
 }

@@ -3,7 +3,7 @@ import json
 import server/scenarios { Reply }
 import ../test_helpers/model { Declared, Read, Sent }
 import ../test_helpers/samples { contract_json }
-import ../test_helpers/scenes { ask_plan, deploy, engineer, manager, register, with_server }
+import ../test_helpers/scenes { ask_plan, deploy, engineer, register, remove, with_server }
 
 with scenarios
 
@@ -94,7 +94,7 @@ test "such a contract in saved data is shown, listed, judged and removed, but no
 
     expect_refused(register("mail", "1", reading_status(contradiction)), "reads[1]")
     expect register("mail", "1", reading_status(corrected)).text_at("error") == "version_taken"
-    expect manager().delete(mail_1).status() == 204
+    expect remove("mail", "1").status() == 204
     expect register("mail", "1", reading_status(corrected)).status() == 201
   })
 }

@@ -30,6 +30,10 @@ pub fn publish(service: Str, version: Str, sends: [Text] = [], reads: [Text] = [
   expect register(service, version, samples.contract_json(sends, reads)).status() == 201
 }
 
+pub fn remove(service: Str, version: Str) -> Reply {
+  manager().delete("/services/{service}/versions/{version}")
+}
+
 // `changes` are the members of a JSON object, as in `"orders":"2","legacy":null`. The others are
 // JSON values.
 pub fn proposal(changes: Str, expected: Str? = none, rolling: Str? = none) -> Text {
@@ -53,6 +57,11 @@ pub fn ask_rolling_plan(changes: Str, environment: Str = "production") -> Reply 
 
 pub fn running(environment: Str = "production") -> Text {
   engineer().get("/environments/{environment}").json_at("running")
+}
+
+// Asks who reads this field of orders.
+pub fn ask_readers(field: Str, environment: Str = "production") -> Reply {
+  engineer().get("/environments/{environment}/readers?producer=orders&message=M&field={field}")
 }
 
 pub fn unused(environment: Str) -> List<Text> {
