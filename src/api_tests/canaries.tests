@@ -2,7 +2,9 @@
 import tasks
 import server/scenarios { power_loss, start }
 import ../test_helpers/replies { breaks_in, conflicts_in, unused_in }
-import ../test_helpers/scenes { ask_plan, ask_readers, deploy, publish, remove, running, unused }
+import ../test_helpers/scenes {
+  ask_plan, ask_readers, deploy, publish, remove, running, unused, with_server,
+}
 import ../test_helpers/shop { with_canary }
 
 with scenarios
@@ -98,5 +100,20 @@ test "of two canaries that are each safe alone, only one is recorded" {
     rivals = [`"billing":["2","3"]`, `"orders":["1","3"]`]
     statuses = simulate(only: [], () => tasks.map(rivals, changes => deploy(changes).status()))
     expect statuses.sorted() == [200, 409]
+  })
+}
+
+test "a version that's kept on record for its queue counts both as a producer and as a reader" {
+  with_server(() => {
+    publish("up", "1", sends: ["a"])
+    publish("up", "2", sends: ["b"])
+    publish("mid", "1", sends: ["x"], reads: ["up.a"])
+    publish("mid", "2", sends: ["y"])
+    publish("down", "1", reads: ["mid.y"])
+    expect deploy(`"up":"1","mid":["1","2"]`).status() == 200
+    expect refused(`"up":"2"`) == ["mid 1 a not_sent"]
+    expect refused(`"down":"1"`) == ["down 1 y not_sent by 1"]
+    expect deploy(`"mid":"2"`).status() == 200
+    expect deploy(`"up":"2","down":"1"`).status() == 200
   })
 }

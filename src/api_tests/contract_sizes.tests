@@ -44,6 +44,20 @@ test "a contract that would be shown in over 320 KiB is refused, and isn't saved
   })
 }
 
+test "413 comes before 409 for a taken version, and before 400 for an unsatisfiable read" {
+  with_server(() => {
+    expect register("a", "1", `{}`).status() == 201
+    contract = wide_contract(108)
+    expect_too_large(register("a", "1", contract))
+    expect show("1").body == `{"sends":{},"reads":[]}`
+
+    first_read = `"reads":[{`
+    unsatisfiable = contract.replace(first_read, first_read + `"handles":[],`)
+    expect unsatisfiable != contract
+    expect_too_large(register("a", "2", unsatisfiable))
+  })
+}
+
 test "a contract may be sent in 320 KiB, and any other body in 256 KiB" {
   with_server(() => {
     expect_too_large(register("a", "1", "\{}".pad_end(contract_limit + 1)))

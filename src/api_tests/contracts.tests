@@ -1,6 +1,8 @@
 // Registering, showing, listing and removing versions.
+import json { Json }
 import tasks
-import server/scenarios { anonymous, power_loss, start }
+import server/scenarios { Reply, anonymous, power_loss, start }
+import ../test_helpers/replies { list_in }
 import ../test_helpers/samples { contract_json }
 import ../test_helpers/scenes { deploy, engineer, manager, publish, register, remove, with_server }
 
@@ -72,6 +74,20 @@ test "a version sends and reads at most 1,000 fields" {
   })
 }
 
+test "a field's name or a choice has at most 200 bytes, and a version's name 100" {
+  with_server(() => {
+    longest = "é".repeat(100)
+    for (text, status) in [(longest + "x", 400), (longest, 201)] {
+      expect register("a", "1", contract_json(sends: [text])).status() == status
+      with_choice = contract_json(sends: [`status "choices":["` + text + `"]`])
+      expect register("a", "2", with_choice).status() == status
+    }
+
+    expect register("a", "v".repeat(100), `{}`).status() == 201
+    expect register("a", "v".repeat(101), `{}`).status() == 404
+  })
+}
+
 test "versions are shown, and listed in pages" {
   with_server(() => {
     for (service, version) in [("orders", "1"), ("orders", "2"), ("orders-eu", "1")] {
@@ -85,6 +101,30 @@ test "versions are shown, and listed in pages" {
     cursor = engineer().get("/versions?limit=2").text_at("next")
     expect engineer().get("/versions?from={cursor}").body
       == `{"versions":[{"service":"orders-eu","version":"1"}],"next":null}`
+  })
+}
+
+data Listed is Json { version: Text }
+
+fn versions_in(page: Reply) -> List<Text> {
+  list_in<Listed>(page, "versions").map(each => each.version)
+}
+
+test "a page has 200 versions, unless a limit of 1 to 1,000 is given" {
+  with_server(() => {
+    names = List.filled_by(201, at => at.zero_pad(3))
+    for name in names { publish("a", name) }
+
+    first = engineer().get("/versions")
+    expect versions_in(first) == names[..200]
+    last = engineer().get("/versions?from={first.text_at("next")}")
+    expect versions_in(last) == ["200"] and last.json_at("next") == "null"
+
+    whole = engineer().get("/versions?limit=1000")
+    expect versions_in(whole) == names and whole.json_at("next") == "null"
+    for limit in [0, 1_001] {
+      expect engineer().get("/versions?limit={limit}").status() == 400
+    }
   })
 }
 

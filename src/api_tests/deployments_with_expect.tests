@@ -1,7 +1,7 @@
 // Deployments that say what they expect to be running.
 import tasks
 import server/scenarios { Reply }
-import ../test_helpers/scenes { deploy, publish, running, unused }
+import ../test_helpers/scenes { deploy, engineer, proposal, publish, running, unused, with_server }
 import ../test_helpers/shop { with_canary, with_shop_contracts }
 
 with scenarios
@@ -39,6 +39,23 @@ test "a mismatch may be of any service, and comes before 422 and breaks_consumer
     expect_mismatch(deploy("", expected: `{"orders":"9"}`))
     expect_mismatch(deploy("", expected: `{"orders":"1","billing":["1","2","3"]}`))
     expect_mismatch(deploy("", "testing", expected: `{"orders":"1"}`), "\{}")
+  })
+}
+
+test "a mismatch comes after 403 and 400, even when nothing runs" {
+  with_server(() => {
+    publish("a", "1")
+    expected = `{"a":"1"}`
+    path = "/environments/production/deployments"
+    expect engineer().post(path, proposal("", expected: expected)).status() == 403
+
+    malformed = deploy(`"a":[]`, expected: expected)
+    expect malformed.status() == 400
+    expect malformed.text_at("error") == "bad_request" and malformed.text_at("field") == "changes.a"
+
+    expect_mismatch(deploy(`"nobody":null`, expected: expected), `{}`)
+    stopped = deploy(`"a":null`)
+    expect stopped.status() == 200 and stopped.body == `{"running":{}}`
   })
 }
 

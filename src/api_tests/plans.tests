@@ -1,6 +1,7 @@
 // Plans that aren't rolling.
 import server/scenarios
-import ../test_helpers/scenes { ask_plan, deploy, running }
+import ../test_helpers/replies { breaks_in, unused_in }
+import ../test_helpers/scenes { ask_plan, deploy, publish, running, with_server }
 import ../test_helpers/shop { with_shop }
 
 with scenarios
@@ -34,5 +35,18 @@ test "changes that have no safe order are explained, and can be recorded togethe
       and reply.text_at("conflicts.1.before") == "billing"
       and reply.text_at("conflicts.1.breaks.field") == "fax"
     expect deploy(`"orders":"2","billing":"3"`).status() == 200
+  })
+}
+
+test "a contract that could never run is registered, and a plan names the field" {
+  with_server(() => {
+    publish("p", "1", sends: ["buyer.email"])
+    publish("c", "1", reads: ["p.buyer:object", "p.buyer.email"])
+    plan = ask_plan(`"p":"1","c":"1"`)
+    expect plan.text_at("verdict") == "breaks_consumers"
+    expect breaks_in(plan) == ["c 1 buyer not_sent"] and unused_in(plan) == []
+
+    publish("d", "1", reads: ["d.z"])
+    expect breaks_in(ask_plan(`"d":"1"`)) == ["d 1 z not_sent"]
   })
 }

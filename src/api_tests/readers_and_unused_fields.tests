@@ -30,6 +30,27 @@ test "readers are sorted by the bytes of the consumer's name, and then of its ve
   })
 }
 
+test "a query for readers needs the exact names of the producer, the message and the field" {
+  with_server(() => {
+    publish("a+b", "1", sends: ["id"])
+    publish("c", "1", reads: ["a+b.id"])
+    expect deploy(`"a+b":"1","c":"1"`).status() == 200
+
+    path = "/environments/production/readers"
+    expect readers_in(engineer().get("{path}?producer=a%2Bb&message=M&field=id")) == ["c 1"]
+
+    other_case = engineer().get("{path}?producer=A%2Bb&message=M&field=id")
+    expect other_case.status() == 404 and other_case.text_at("error") == "not_sent"
+    for (query, field) in [
+      ("producer=a+b&message=M&field=id", "producer"),
+      ("producer=a%2Bb&message=M", "field"),
+    ] {
+      refusal = engineer().get("{path}?{query}")
+      expect refusal.status() == 400 and refusal.text_at("field") == field
+    }
+  })
+}
+
 test "a field is unused once its last reader has gone" {
   with_shop(() => {
     expect engineer().get("/environments/production/unused").body

@@ -1,7 +1,7 @@
 // Rolling plans: their overlaps, `at_once` and `overlap_breaks`.
 import server/scenarios { Reply }
 import ../test_helpers/replies { breaks_in, order_in, unused_in }
-import ../test_helpers/scenes { ask_plan, ask_rolling_plan, deploy, publish, running }
+import ../test_helpers/scenes { ask_plan, ask_rolling_plan, deploy, publish, running, with_server }
 import ../test_helpers/shop { publish_like_orders_3, with_shop, with_shop_contracts }
 
 with scenarios
@@ -189,5 +189,18 @@ test "eight versions are judged side by side, and only on what they read from ea
     expect deploy(`"w":["1","3","4","5"]`).status() == 200
     expect overlap_breaks(ask_rolling_plan(`"w":["13","12","11","10"]`))
       == ["1", "3", "4", "5"].map(version => "w {version} old not_sent by 10")
+  })
+}
+
+test "widening a field that a service reads from itself breaks only its old version" {
+  with_server(() => {
+    publish("w", "1", sends: ["n:integer"], reads: ["w.n:integer"])
+    publish("w", "2", sends: ["n:number"], reads: ["w.n:number"])
+    expect deploy(`"w":"1"`).status() == 200
+    plan = ask_rolling_plan(`"w":"2"`)
+    expect plan.text_at("verdict") == "safe" and plan.json_at("at_once") == `["w"]`
+    expect overlap_breaks(plan) == ["w 1 n wrong_type by 2"]
+    expect plan.text_at("overlap_breaks.0.detail")
+      == "it's read as integer, but would be sent as number"
   })
 }
