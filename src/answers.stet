@@ -1,7 +1,7 @@
 // What the routes that ask about an environment reply. The claims here tie each reply to the stored
 // rows.
 import ./contract { FieldId, Name }
-import ./fleet { Changes, Fleet, are_versions_of, changed, versions_of }
+import ./fleet { Changes, Fleet, changed, versions_by_service }
 import ./plan { Plan, is_safe_midway, is_safe_order, midway }
 import ./proposals { Proposal, look_up }
 import ./reports { PlanReport, Step, report_plan }
@@ -9,20 +9,12 @@ import ./state { Environment, State }
 import ./usage { Reader, declares, lists }
 import ./version_set { VersionSet }
 
-pub fn versions(fleet: Fleet) -> Map<Name, VersionSet> {
-  claim every service: Name { are_versions_of(result.get(service), fleet.get(service)) }
-
-  var found = Map<Name, VersionSet>()
-  for service, releases in fleet { found[service] = versions_of(releases) }
-  found
-}
-
 pub fn running(state: State, environment: Environment) -> Map<Name, VersionSet> {
   claim every service: Name {
     result.get(service) == state.versions_in(environment, service)
   }
 
-  versions(state.running_in(environment))
+  versions_by_service(state.running_in(environment))
 }
 
 pub fn readers(state: State, environment: Environment, id: FieldId) -> List<Reader>? {

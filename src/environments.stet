@@ -5,12 +5,13 @@ import server/http { Request, Response, SignedIn, Staff }
 import server/verbs { Verbs }
 import ./answers
 import ./contract { FieldId, FieldName, Name }
-import ./proposals { Expected, Proposal }
+import ./fleet { versions_by_service }
+import ./proposals { Proposal }
 import ./reports { BreakReport, report_breaks }
 import ./rolling
 import ./state { database, Environment }
 import ./usage { Reader }
-import ./version_set { VersionSet, max_versions }
+import ./version_set { Lineup, VersionSet, max_versions }
 
 pub fn add_routes(edit router: http.Router<Text>) {
   router.read("GET /environments/:environment", show)
@@ -61,7 +62,7 @@ fn unregistered(service: Str) -> error.Error {
   )
 }
 
-data AskedPlan is Json { changes: Map<Name, VersionSet?>, rolling: Bool = false }
+data AskedPlan is Json { changes: Lineup, rolling: Bool = false }
 
 fn make_plan(
   _: SignedIn<Text>,
@@ -85,15 +86,17 @@ fn make_plan(
   })
 }
 
-data AskedDeployment { changes: Map<Name, VersionSet?>, expected: Expected = Map() }
+data AskedDeployment { changes: Lineup, expected: Lineup = Map() }
 AskedDeployment is Json { expected as "expect" }
 
-data Refusal is Json {
-  error: Text,
-  message: Text = "Nothing was recorded.",
-  breaks: List<BreakReport>? = none,
-  running: Map<Name, VersionSet>? = none,
-}
+const nothing_recorded = "Nothing was recorded."
+
+data BreaksConsumers { message: Text = nothing_recorded, breaks: List<BreakReport> }
+data NotAsExpected { message: Text = nothing_recorded, running: Map<Name, VersionSet> }
+
+// The case's name is the reply's `error`.
+type Refusal = breaks_consumers(BreaksConsumers) | not_as_expected(NotAsExpected)
+Refusal is Json { tag = :member("error") }
 
 fn refuse(refusal: Refusal) -> Response { http.json(409, json.encode(refusal)) }
 
@@ -110,10 +113,11 @@ fn record(
     }
 
     match outcome {
-      :recorded(running) => http.json_of(200, Running { running: answers.versions(running) })
-      :refused(found) => refuse(Refusal { error: "breaks_consumers", breaks: report_breaks(found) })
+      :recorded(running) => http.json_of(200, Running { running: versions_by_service(running) })
+      :breaks_consumers(found) =>
+        refuse(:breaks_consumers(BreaksConsumers { breaks: report_breaks(found) }))
       :not_as_expected(running) =>
-        refuse(Refusal { error: "not_as_expected", running: answers.versions(running) })
+        refuse(:not_as_expected(NotAsExpected { running: versions_by_service(running) }))
     }
   })
 }

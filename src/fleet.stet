@@ -27,6 +27,14 @@ pub spec fn are_versions_of(versions: VersionSet?, releases: Releases?) -> Bool 
 // What runs, by service.
 pub type Fleet = Map<Name, Releases>
 
+pub fn versions_by_service(fleet: Fleet) -> Map<Name, VersionSet> {
+  claim every service: Name { are_versions_of(result.get(service), fleet.get(service)) }
+
+  var found = Map<Name, VersionSet>()
+  for service, releases in fleet { found[service] = versions_of(releases) }
+  found
+}
+
 // For each service that changes, the releases that replace all that run, or none to stop it.
 pub type Changes = Map<Name, Releases?>
 

@@ -2,13 +2,10 @@
 import ./contract { Name }
 import ./fleet { Break, Changes, Fleet, are_the_breaks, changed, is_satisfied }
 import ./state { Environment, State }
-import ./version_set { VersionSet }
+import ./version_set { Lineup, VersionSet }
 
-// For each service, the versions to run in place of all that do, or null to stop it.
-pub data Proposal { changes: Map<Name, VersionSet?> }
-
-// For each service, the versions that a manager takes to be running, or null if none are.
-pub type Expected = Map<Name, VersionSet?>
+// Each service's versions are to run in place of all that do.
+pub data Proposal { changes: Lineup }
 
 pub data Unregistered { service: Name }
 
@@ -47,15 +44,16 @@ pub fn look_up(state: State, proposal: Proposal) -> Changes {
 
 pub type Outcome =
   | recorded(Fleet)
-  | refused(List<Break>)
+  | breaks_consumers(List<Break>)
   | not_as_expected(Fleet)  // This is what runs.
 
-// The changes are recorded together, so only the state that they lead to is judged.
+// The changes are recorded together, so only the state that they lead to is judged. `expected` is
+// what the manager takes to be running.
 pub fn record(
   edit state: State,
   environment: Environment,
   proposal: Proposal,
-  expected: Expected,
+  expected: Lineup,
 ) -> Outcome {
   spec is_as_expected = every service, versions in expected {
     (old state).versions_in(environment, service) == versions
@@ -71,7 +69,7 @@ pub fn record(
     goal = changed((old state).running_in(environment), changes)
     succeeds and match result {
       :recorded(running) => is_satisfied(goal) and identical(running, goal)
-      :refused(found) => not is_satisfied(goal) and are_the_breaks(found, goal, goal)
+      :breaks_consumers(found) => not is_satisfied(goal) and are_the_breaks(found, goal, goal)
       :not_as_expected(_) => false
     }
   }
@@ -104,7 +102,7 @@ pub fn record(
 
   after = changed(before, look_up(state, proposal))
   breaks = fleet.breaks(after)
-  if not breaks.is_empty() { return :refused(breaks) }
+  if not breaks.is_empty() { return :breaks_consumers(breaks) }
 
   apply(edit state, environment, proposal)
   :recorded(after)

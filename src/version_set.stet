@@ -44,6 +44,10 @@ pub spec fn VersionSet.is_union_of(self, one: VersionSet, other: VersionSet) -> 
   }
 }
 
+// For each service that it names, the versions that run, or none if it's stopped. A request's
+// `changes` and `expect` both have this form.
+pub type Lineup = Map<Name, VersionSet?>
+
 // The store used to have one version's name in each row.
 pub VersionSet is store.Row {
   version = 2

@@ -15,9 +15,10 @@ test "a breaking deployment is refused, names the field and records nothing" {
   with_shop(() => {
     refusal = deploy(`"orders":"2"`)
     expect refusal.status() == 409
-    expect refusal.json_at("breaks")
-      == `[{"consumer":"billing","version":"1","producer":"orders","message":"M",`
-        + `"field":"fax","problem":"not_sent","detail":"it wouldn't be sent"}]`
+    expect refusal.body
+      == `{"error":"breaks_consumers","message":"Nothing was recorded.",`
+        + `"breaks":[{"consumer":"billing","version":"1","producer":"orders","message":"M",`
+        + `"field":"fax","problem":"not_sent","detail":"it wouldn't be sent"}]}`
     expect running() == `{"billing":"1","orders":"1"}`
   })
 }
