@@ -87,8 +87,8 @@ pub spec fn is_safe_after(state: State, environment: Environment, steps: [Step])
   every service: Name {
     if versions_after(state, environment, steps, service) is some(listed) {
       every version in listed.names {
-        state.contracts.row((service, version)) is some(consumer) and every need in consumer.reads {
-          state.meets(need, versions_after(state, environment, steps, need.producer))
+        state.contracts.row((service, version)) is some(consumer) and every read in consumer.reads {
+          state.meets(read, versions_after(state, environment, steps, read.producer))
         }
       }
     }

@@ -3,7 +3,7 @@ import json
 // Both are given as the JSON after `"type":`.
 fn judge(sent: Str, wanted: Str) -> Problem? {
   field = `{"producer":"orders","message":"Order","field":"status","type":`
-  mismatch(json.decode<Shape>(`{"type":` + sent + "}"), json.decode<Need>(field + wanted + "}"))
+  mismatch(json.decode<Shape>(`{"type":` + sent + "}"), json.decode<Read>(field + wanted + "}"))
 }
 
 test "an integer is a number, but no other type stands in for another" {

@@ -31,8 +31,8 @@ pub data Shape {
   where choices is none or (type is :string and choices?.size != 0),
     "choices need the type string, and can't be empty"
 
-// A field as a consumer relies on it.
-pub data Need {
+// A field as a consumer reads it.
+pub data Read {
   producer: Name,
   message: Name,
   field: FieldName,
@@ -47,7 +47,7 @@ pub data Need {
 // The same field, whichever version sends or reads it.
 pub data FieldId { producer: Name, message: Name, field: FieldName }
 
-pub fn Need.field_id(self) -> FieldId {
+pub fn Read.field_id(self) -> FieldId {
   FieldId { producer: @producer, message: @message, field: @field }
 }
 
@@ -71,18 +71,18 @@ const max_fields = 1_000
 pub type Sends = Map<Name, Fields>
   where it.values().sum(fields => fields.size) <= max_fields, "can have at most 1,000 fields"
 
-pub type Reads = List<Need>
-  where it.size <= max_fields and Set.of(it.map(need => need.field_id())).size == it.size,
+pub type Reads = List<Read>
+  where it.size <= max_fields and Set.of(it.map(read => read.field_id())).size == it.size,
     "can have at most 1,000 fields, each listed once"
 
 pub proof fn each_field_is_read_once(reads: Reads) {
-  claim reads.all_distinct(need => need.field_id())
+  claim reads.all_distinct(read => read.field_id())
 }
 
 pub data Contract { sends: Sends = Map(), reads: Reads = [] }
 pub Contract is Json
 pub Shape is Json
-pub Need is Json
+pub Read is Json
 
 // The limit on a contract's JSON, both as it's sent and as it's shown.
 pub const max_contract_bytes = 320 << 10
@@ -95,4 +95,4 @@ pub fn Contract.declares_the_same(self, other: Contract) -> Bool {
   @sends == other.sends and by_field(@reads) == by_field(other.reads)
 }
 
-fn by_field(reads: Reads) -> Map<FieldId, Need> { Map.of(reads, need => (need.field_id(), need)) }
+fn by_field(reads: Reads) -> Map<FieldId, Read> { Map.of(reads, read => (read.field_id(), read)) }

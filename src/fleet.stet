@@ -1,6 +1,6 @@
 // The versions that run together in one environment, and which of them break which.
 import ./compatibility { Problem, is_first_problem, mismatch, suits }
-import ./contract { Contract, FieldId, Name, Need, Shape }
+import ./contract { Contract, FieldId, Name, Read, Shape }
 import ./version_set { VersionSet, max_versions }
 
 pub data Release { version: Name, contract: Frozen<Contract> }
@@ -54,74 +54,74 @@ pub fn changed(fleet: Fleet, changes: Changes) -> Fleet {
   after
 }
 
-pub spec fn is_met_by(need: Need, producer: Frozen<Contract>) -> Bool {
-  producer.sends.get(need.message) is some(fields)
-    and fields.get(need.field) is some(shape)
-    and suits(shape, need)
+pub spec fn is_met_by(read: Read, producer: Frozen<Contract>) -> Bool {
+  producer.sends.get(read.message) is some(fields)
+    and fields.get(read.field) is some(shape)
+    and suits(shape, read)
 }
 
-// `producer` is the releases of `need.producer` that run, if any do. A message may come from any of
+// `producer` is the releases of `read.producer` that run, if any do. A message may come from any of
 // them.
-pub spec fn is_met(need: Need, producer: Releases?) -> Bool {
-  producer is some(releases) and every release in releases { is_met_by(need, release.contract) }
+pub spec fn is_met(read: Read, producer: Releases?) -> Bool {
+  producer is some(releases) and every release in releases { is_met_by(read, release.contract) }
 }
 
 pub spec fn is_satisfied(fleet: Fleet) -> Bool {
   every _, releases in fleet {
     every consumer in releases {
-      every need in consumer.contract.reads { is_met(need, fleet.get(need.producer)) }
+      every read in consumer.contract.reads { is_met(read, fleet.get(read.producer)) }
     }
   }
 }
 
-// Whether this is the problem to report for a need.
-spec fn explains(problem: Problem, need: Need, producer: Frozen<Contract>) -> Bool {
-  fields = producer.sends.get(need.message) else return problem is :not_sent
-  shape = fields.get(need.field) else return problem is :not_sent
-  is_first_problem(problem, shape, need)
+// Whether this is the problem to report for a read.
+spec fn explains(problem: Problem, read: Read, producer: Frozen<Contract>) -> Bool {
+  fields = producer.sends.get(read.message) else return problem is :not_sent
+  shape = fields.get(read.field) else return problem is :not_sent
+  is_first_problem(problem, shape, read)
 }
 
-fn problem_with(need: Need, producer: Frozen<Contract>) -> Problem? {
-  claim (result is none) == is_met_by(need, producer)
-  claim if result is some(problem) { explains(problem, need, producer) }
+fn problem_with(read: Read, producer: Frozen<Contract>) -> Problem? {
+  claim (result is none) == is_met_by(read, producer)
+  claim if result is some(problem) { explains(problem, read, producer) }
 
-  fields = producer.sends.get(need.message) else return :not_sent
-  shape = fields.get(need.field) else return :not_sent
-  mismatch(shape, need)
+  fields = producer.sends.get(read.message) else return :not_sent
+  shape = fields.get(read.field) else return :not_sent
+  mismatch(shape, read)
 }
 
-// Why a need isn't met. The producer's version is given only if it runs several.
+// Why a read isn't met. The producer's version is given only if it runs several.
 pub data Cause { problem: Problem, producer_version: Name? = none }
 
-// Whether the cause is about the first of the producer's releases that fails the need.
-spec fn Cause.is_first(self, need: Need, producer: Releases?) -> Bool {
+// Whether the cause is about the first of the producer's releases that fails the read.
+spec fn Cause.is_first(self, read: Read, producer: Releases?) -> Bool {
   releases = producer else return @problem is :producer_not_running and @producer_version is none
-  @is_first_among(need, releases)
+  @is_first_among(read, releases)
 }
 
-spec fn Cause.is_first_among(self, need: Need, releases: [Release]) -> Bool {
+spec fn Cause.is_first_among(self, read: Read, releases: [Release]) -> Bool {
   any at, release in releases {
-    (every earlier in 0..at { is_met_by(need, releases[earlier].contract) })
-      and not is_met_by(need, release.contract)
-      and explains(@problem, need, release.contract)
+    (every earlier in 0..at { is_met_by(read, releases[earlier].contract) })
+      and not is_met_by(read, release.contract)
+      and explains(@problem, read, release.contract)
       and @producer_version == if releases.size == 1 { none } else { some(release.version) }
   }
 }
 
-fn first_cause(need: Need, producers: Fleet) -> Cause? {
-  claim (result is none) == is_met(need, producers.get(need.producer))
-  claim if result is some(cause) { cause.is_first(need, producers.get(need.producer)) }
+fn first_cause(read: Read, producers: Fleet) -> Cause? {
+  claim (result is none) == is_met(read, producers.get(read.producer))
+  claim if result is some(cause) { cause.is_first(read, producers.get(read.producer)) }
 
-  releases = producers.get(need.producer) else return Cause { problem: :producer_not_running }
-  first_cause_among(need, releases)
+  releases = producers.get(read.producer) else return Cause { problem: :producer_not_running }
+  first_cause_among(read, releases)
 }
 
-fn first_cause_among(need: Need, releases: [Release]) -> Cause? {
-  claim (result is none) == every release in releases { is_met_by(need, release.contract) }
-  claim if result is some(cause) { cause.is_first_among(need, releases) }
+fn first_cause_among(read: Read, releases: [Release]) -> Cause? {
+  claim (result is none) == every release in releases { is_met_by(read, release.contract) }
+  claim if result is some(cause) { cause.is_first_among(read, releases) }
 
   for release in releases {
-    problem = problem_with(need, release.contract) else continue
+    problem = problem_with(read, release.contract) else continue
     if releases.size == 1 { return Cause { problem } }
     return Cause { problem, producer_version: release.version }
   }
@@ -129,21 +129,21 @@ fn first_cause_among(need: Need, releases: [Release]) -> Cause? {
   none
 }
 
-// A need that isn't met. It shares its consumer's contract, since one change can break many.
-pub data Break { consumer: Name, release: Release, need_index: Size, cause: Cause }
-  where need_index < release.contract.reads.size
+// A read that isn't met. It shares its consumer's contract, since one change can break many.
+pub data Break { consumer: Name, release: Release, read_index: Size, cause: Cause }
+  where read_index < release.contract.reads.size
 
-pub fn Break.need(self) -> read Need { @release.contract.reads[@need_index] }
+pub fn Break.read(self) -> read Read { @release.contract.reads[@read_index] }
 
-// Whether `found` has the needs of this release of a consumer that `producers` don't meet.
+// Whether `found` has the reads of this release of a consumer that `producers` don't meet.
 pub spec fn covers(found: [Break], consumer: Str, release: Release, producers: Fleet) -> Bool {
-  every index, need in release.contract.reads {
-    is_met(need, producers.get(need.producer))
+  every index, read in release.contract.reads {
+    is_met(read, producers.get(read.producer))
       or any each in found { each.is_about(consumer, release.version, index) }
   }
 }
 
-// Whether `found` has every need of `consumers` that `producers` don't meet, and nothing else. No
+// Whether `found` has every read of `consumers` that `producers` don't meet, and nothing else. No
 // version of a consumer has two breaks for one field.
 pub spec fn are_the_breaks(found: [Break], consumers: Fleet, producers: Fleet) -> Bool {
   (every each in found { each.is_real(consumers, producers) })
@@ -153,14 +153,14 @@ pub spec fn are_the_breaks(found: [Break], consumers: Fleet, producers: Fleet) -
     and found.all_distinct(each => each.subject())
 }
 
-pub spec fn Break.producer(self) -> Name { @release.contract.reads[@need_index].producer }
+pub spec fn Break.producer(self) -> Name { @release.contract.reads[@read_index].producer }
 
 pub spec fn Break.subject(self) -> (Name, Name, FieldId) {
-  (@consumer, @release.version, @release.contract.reads[@need_index].field_id())
+  (@consumer, @release.version, @release.contract.reads[@read_index].field_id())
 }
 
-pub spec fn Break.is_about(self, consumer: Str, version: Str, need_index: Int) -> Bool {
-  @consumer == consumer and @release.version == version and @need_index == need_index
+pub spec fn Break.is_about(self, consumer: Str, version: Str, read_index: Int) -> Bool {
+  @consumer == consumer and @release.version == version and @read_index == read_index
 }
 
 pub spec fn Break.is_real(self, consumers: Fleet, producers: Fleet) -> Bool {
@@ -171,14 +171,15 @@ spec fn Break.is_among(self, releases: [Release]) -> Bool {
   any release in releases { identical(release, @release) }
 }
 
-// Whether the need is unmet, for the reason that's given.
+// Whether the read is unmet, for the reason that's given.
 spec fn Break.is_unmet(self, producers: Fleet) -> Bool {
-  need = @release.contract.reads[@need_index]
-  producer = producers.get(need.producer)
-  not is_met(need, producer) and @cause.is_first(need, producer)
+  read = @release.contract.reads[@read_index]
+  producer = producers.get(read.producer)
+  not is_met(read, producer) and @cause.is_first(read, producer)
 }
 
-fn unmet_needs_of(consumer: Name, release: Release, producers: Fleet) -> List<Break> {
+// The breaks of one release of a consumer.
+fn breaks_of_release(consumer: Name, release: Release, producers: Fleet) -> List<Break> {
   claim every each in result {
     each.consumer == consumer and identical(each.release, release) and each.is_unmet(producers)
   }
@@ -188,23 +189,24 @@ fn unmet_needs_of(consumer: Name, release: Release, producers: Fleet) -> List<Br
 
   proof contract.each_field_is_read_once(release.contract.reads)
   var found = List<Break>()
-  for need_index, need in release.contract.reads {
+  for read_index, read in release.contract.reads {
     invariant every each in found {
       each.consumer == consumer
         and identical(each.release, release)
-        and each.need_index < need_index
+        and each.read_index < read_index
     }
 
     invariant found.all_distinct(each => each.subject())
 
-    cause = first_cause(need, producers) else continue
-    found.push(Break { consumer, release, need_index, cause })
+    cause = first_cause(read, producers) else continue
+    found.push(Break { consumer, release, read_index, cause })
   }
 
   found
 }
 
-fn unmet_needs_of_all(consumer: Name, releases: Releases, producers: Fleet) -> List<Break> {
+// The breaks of all the releases of one consumer.
+fn breaks_of_service(consumer: Name, releases: Releases, producers: Fleet) -> List<Break> {
   claim every each in result {
     each.consumer == consumer and each.is_among(releases) and each.is_unmet(producers)
   }
@@ -213,11 +215,16 @@ fn unmet_needs_of_all(consumer: Name, releases: Releases, producers: Fleet) -> L
   claim result.all_distinct(each => each.subject())
 
   var found = List<Break>()
-  for release in releases { found.append(unmet_needs_of(consumer, release, producers)) }
+  for release in releases {
+    found.append(breaks_of_release(consumer, release, producers))
+  }
+
   found
 }
 
-pub fn unmet_needs(consumers: Fleet, producers: Fleet) -> List<Break> {
+// The breaks of all of `consumers`, if their messages came from `producers`. To find which step has
+// to wait for which, a plan takes one of the two from before its changes and the other from after.
+pub fn breaks_between(consumers: Fleet, producers: Fleet) -> List<Break> {
   claim are_the_breaks(result, consumers, producers)
 
   var found = List<Break>()
@@ -229,7 +236,7 @@ pub fn unmet_needs(consumers: Fleet, producers: Fleet) -> List<Break> {
       _rest.has(name) or every release in done { covers(found, name, release, producers) }
     }
 
-    found.append(unmet_needs_of_all(consumer, releases, producers))
+    found.append(breaks_of_service(consumer, releases, producers))
   }
 
   found
@@ -239,25 +246,25 @@ pub fn breaks(fleet: Fleet) -> List<Break> {
   claim are_the_breaks(result, fleet, fleet)
   claim result.is_empty() == is_satisfied(fleet)
 
-  unmet_needs(fleet, fleet)
+  breaks_between(fleet, fleet)
 }
 
-// The needs that a service's releases have of that same service, and that one of them doesn't meet.
+// The reads that a service's releases have of that same service, and that one of them doesn't meet.
 // There may be more releases than can be recorded as running.
 pub fn breaks_among(service: Name, releases: [Release]) -> List<Break> {
   claim every each in result {
     each.consumer == service
       and each.producer() == service
       and each.is_among(releases)
-      and each.cause.is_first_among(each.release.contract.reads[each.need_index], releases)
+      and each.cause.is_first_among(each.release.contract.reads[each.read_index], releases)
   }
 
   claim every release in releases {
-    every index, need in release.contract.reads {
-      if need.producer == service
-          and any other in releases { not is_met_by(need, other.contract) } {
+    every index, read in release.contract.reads {
+      if read.producer == service
+          and any other in releases { not is_met_by(read, other.contract) } {
         any each in result {
-          identical(each.release, release) and each.need_index == index
+          identical(each.release, release) and each.read_index == index
         }
       }
     }
@@ -265,10 +272,10 @@ pub fn breaks_among(service: Name, releases: [Release]) -> List<Break> {
 
   var found = List<Break>()
   for release in releases {
-    for need_index, need in release.contract.reads {
-      if need.producer != service { continue }
-      cause = first_cause_among(need, releases) else continue
-      found.push(Break { consumer: service, release, need_index, cause })
+    for read_index, read in release.contract.reads {
+      if read.producer != service { continue }
+      cause = first_cause_among(read, releases) else continue
+      found.push(Break { consumer: service, release, read_index, cause })
     }
   }
 

@@ -10,7 +10,7 @@ fn shop() -> Fleet {
 
 fn broken_by(take changes: List<(Name, Releases?)>) -> List<Text> {
   breaks(changed(shop(), Map.of_pairs(changes)))
-    .map(found => "{found.consumer} {found.need().field} {found.cause.problem}")
+    .map(found => "{found.consumer} {found.read().field} {found.cause.problem}")
 }
 
 test "removing a field breaks exactly its readers" {
@@ -43,6 +43,6 @@ test "each version of a reader breaks once, on the first version of the producer
   canary["shipping"] = [release("1", reads: ["orders.id"]), release("2", reads: ["orders.id"])]
   expect breaks(canary).map(found => {
     blamed = found.cause.producer_version else "none"
-    "{found.consumer} {found.release.version} {found.need().field}: {blamed}"
+    "{found.consumer} {found.release.version} {found.read().field}: {blamed}"
   }) == ["billing 1 id: 3", "billing 1 total: 2", "shipping 1 id: 3", "shipping 2 id: 3"]
 }

@@ -1,5 +1,5 @@
 // What would break if some versions of one service all ran together, however many there are.
-import ./contract { Name, Need }
+import ./contract { Name, Read }
 import ./fleet { Release, breaks_among, is_met_by }
 import ./reports { BreakReport, report_breaks }
 import ./state { State }
@@ -36,15 +36,15 @@ fn releases_of(state: State, service: Name, versions: [Name]) -> List<Release> {
 // Whether each of the versions sends all that any of them reads from their service.
 pub spec fn suit_each_other(state: State, service: Name, versions: [Name]) -> Bool {
   every version in versions {
-    state.contracts.row((service, version)) is some(consumer) and every need in consumer.reads {
-      if need.producer == service { all_meet(state, versions, need) }
+    state.contracts.row((service, version)) is some(consumer) and every read in consumer.reads {
+      if read.producer == service { all_meet(state, versions, read) }
     }
   }
 }
 
-spec fn all_meet(state: State, versions: [Name], need: Need) -> Bool {
+spec fn all_meet(state: State, versions: [Name], read: Read) -> Bool {
   every version in versions {
-    state.contracts.row((need.producer, version)) is some(sender) and is_met_by(need, sender)
+    state.contracts.row((read.producer, version)) is some(sender) and is_met_by(read, sender)
   }
 }
 
@@ -52,11 +52,11 @@ spec fn all_meet(state: State, versions: [Name], need: Need) -> Bool {
 // blamed is one of them that fails the read.
 pub spec fn is_real(report: BreakReport, state: State, service: Name, versions: [Name]) -> Bool {
   any version in versions {
-    state.contracts.row((service, version)) is some(consumer) and any need in consumer.reads {
-      need.producer == service and is_about(report, version, need) and any blamed in versions {
+    state.contracts.row((service, version)) is some(consumer) and any read in consumer.reads {
+      read.producer == service and is_about(report, version, read) and any blamed in versions {
         (report.producer_version is none or report.producer_version == blamed)
           and state.contracts.row((service, blamed)) is some(sender)
-          and not is_met_by(need, sender)
+          and not is_met_by(read, sender)
       }
     }
   }
@@ -69,18 +69,18 @@ pub spec fn names_every_field(
   versions: [Name],
 ) -> Bool {
   every version in versions {
-    state.contracts.row((service, version)) is some(consumer) and every need in consumer.reads {
-      if need.producer == service and not all_meet(state, versions, need) {
-        any report in reports { is_about(report, version, need) }
+    state.contracts.row((service, version)) is some(consumer) and every read in consumer.reads {
+      if read.producer == service and not all_meet(state, versions, read) {
+        any report in reports { is_about(report, version, read) }
       }
     }
   }
 }
 
-spec fn is_about(report: BreakReport, version: Name, need: Need) -> Bool {
-  report.consumer == need.producer
+spec fn is_about(report: BreakReport, version: Name, read: Read) -> Bool {
+  report.consumer == read.producer
     and report.version == version
-    and report.producer == need.producer
-    and report.message == need.message
-    and report.field == need.field
+    and report.producer == read.producer
+    and report.message == read.message
+    and report.field == read.field
 }

@@ -1,12 +1,12 @@
 // Finds an order for a set of changes in which no step breaks a running consumer.
 //
-// A need involves just two services, its consumer and its producer. If all is well before and after
+// A read involves just two services, its consumer and its producer. If all is well before and after
 // the changes, it can only go unmet while one of the two has changed and the other hasn't. So each
-// need says at most which of a pair goes first, and an order is safe exactly when it follows them
+// read says at most which of a pair goes first, and an order is safe exactly when it follows them
 // all. That's as true of services that run several versions, since one step replaces them together.
 import ./contract { Name }
 import ./fleet {
-  Break, Changes, Fleet, Releases, are_the_breaks, changed, is_met, is_satisfied, unmet_needs,
+  Break, Changes, Fleet, Releases, are_the_breaks, breaks_between, changed, is_met, is_satisfied,
 }
 import ./ordering { Cycles, Waits, is_listed_before, is_next }
 
@@ -70,7 +70,7 @@ fn conflicts(before: Fleet, after: Fleet, cycles: Cycles) -> List<Conflict> {
   found
 }
 
-// Which of a need's two services is deployed too soon.
+// Which of a read's two services is deployed too soon.
 type Early = consumer | producer
 
 fn conflicts_of(
@@ -87,7 +87,7 @@ fn conflicts_of(
   claim names_every_field(result, early, consumers, producers, cycles)
 
   var found = List<Conflict>()
-  reasons = unmet_needs(consumers, producers)
+  reasons = breaks_between(consumers, producers)
   spec all_reasons = reasons
   for at, reason in take reasons {
     invariant every each in found {
@@ -106,7 +106,7 @@ fn conflicts_of(
 
     invariant found.all_distinct(each => each.reason.subject())
 
-    (consumer, producer) = (reason.consumer, reason.need().producer)
+    (consumer, producer) = (reason.consumer, reason.read().producer)
     if consumer == producer or cycles[consumer] != cycles[producer] { continue }
     found.push(match early {
       :consumer => Conflict { step: consumer, first: producer, reason }
@@ -163,7 +163,7 @@ fn clashing_pairs(consumers: Fleet, producers: Fleet) -> Set<(Name, Name)> {
     }
   }
 
-  Set.of(unmet_needs(consumers, producers).map(found => (found.consumer, found.need().producer)))
+  Set.of(breaks_between(consumers, producers).map(found => (found.consumer, found.read().producer)))
 }
 
 spec fn has_each_once(order: [Name], changes: Changes) -> Bool {
@@ -192,8 +192,8 @@ pub spec fn is_safe_midway(before: Fleet, after: Fleet, done: [Name]) -> Bool {
   every consumer: Name {
     if midway(before, after, done, consumer) is some(releases) {
       every release in releases {
-        every need in release.contract.reads {
-          is_met(need, midway(before, after, done, need.producer))
+        every read in release.contract.reads {
+          is_met(read, midway(before, after, done, read.producer))
         }
       }
     }
@@ -233,9 +233,9 @@ spec fn names_every_field(
 ) -> Bool {
   every consumer, releases in consumers {
     every release in releases {
-      every index, need in release.contract.reads {
-        if share_a_cycle(cycles, consumer, need.producer)
-            and not is_met(need, producers.get(need.producer)) {
+      every index, read in release.contract.reads {
+        if share_a_cycle(cycles, consumer, read.producer)
+            and not is_met(read, producers.get(read.producer)) {
           any each in found {
             each.is_real(early, consumers, producers)
               and each.reason.is_about(consumer, release.version, index)
@@ -254,8 +254,8 @@ spec fn share_a_cycle(cycles: Cycles, one: Name, other: Name) -> Bool {
 // `producers`.
 spec fn clashes(consumers: Fleet, consumer: Name, producers: Fleet, producer: Name) -> Bool {
   consumers.get(consumer) is some(releases) and any release in releases {
-    any need in release.contract.reads {
-      need.producer == producer and not is_met(need, producers.get(producer))
+    any read in release.contract.reads {
+      read.producer == producer and not is_met(read, producers.get(producer))
     }
   }
 }

@@ -18,7 +18,7 @@ test "a producer adds a field before it's read, and drops one after it no longer
 fn explained(plan: Plan) -> List<Text> {
   :deadlocked(found) = plan else return []
   found.map(
-    each => "{each.step} before {each.first}: {each.reason.consumer} {each.reason.need().field}"
+    each => "{each.step} before {each.first}: {each.reason.consumer} {each.reason.read().field}"
   )
 }
 

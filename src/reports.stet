@@ -20,11 +20,11 @@ pub data BreakReport is Json {
 pub fn report_break(found: Break) -> BreakReport {
   claim result.tells(found)
 
-  need = found.need()
+  read = found.read()
   (problem, detail) = match found.cause.problem {
     :producer_not_running => ("producer_not_running", "its producer wouldn't be running")
     :not_sent => ("not_sent", "it wouldn't be sent")
-    :wrong_type(sent) => ("wrong_type", "it's read as {need.type}, but would be sent as {sent}")
+    :wrong_type(sent) => ("wrong_type", "it's read as {read.type}, but would be sent as {sent}")
     :may_be_absent => ("may_be_absent", "it's required, but would be optional")
     :any_text => ("any_text", "only some choices are handled, but it could be any text")
     :unhandled_choice(choice) => ("unhandled_choice", "it could be '{choice}', which isn't handled")
@@ -34,23 +34,23 @@ pub fn report_break(found: Break) -> BreakReport {
   BreakReport {
     consumer: found.consumer,
     version: found.release.version,
-    producer: need.producer,
+    producer: read.producer,
     producer_version: found.cause.producer_version,
-    message: need.message,
-    field: need.field,
+    message: read.message,
+    field: read.field,
     problem,
     detail,
   }
 }
 
 spec fn BreakReport.tells(self, found: Break) -> Bool {
-  need = found.release.contract.reads[found.need_index]
+  read = found.release.contract.reads[found.read_index]
   @consumer == found.consumer
     and @version == found.release.version
-    and @producer == need.producer
+    and @producer == read.producer
     and @producer_version == found.cause.producer_version
-    and @message == need.message
-    and @field == need.field
+    and @message == read.message
+    and @field == read.field
     and is_code_of(@problem, found.cause.problem)
 }
 

@@ -163,8 +163,8 @@ spec fn is_overlap(state: State, environment: Environment, step: Step, both: Ver
     and both.is_union_of(running, proposed)
     and every version in both.names {
       state.contracts.row((step.service, version)) is some(consumer)
-        and every need in consumer.reads {
-          if need.producer == step.service { state.meets(need, both) }
+        and every read in consumer.reads {
+          if read.producer == step.service { state.meets(read, both) }
         }
     }
 }
@@ -262,9 +262,9 @@ spec fn is_safe_side_by_side(
   versions = old_and_new(state, environment, step)
   overlap.suit_each_other(state, step.service, versions) and every version in versions {
     state.contracts.row((step.service, version)) is some(consumer)
-      and every need in consumer.reads {
-        need.producer == step.service
-          or state.meets(need, versions_after(state, environment, done, need.producer))
+      and every read in consumer.reads {
+        read.producer == step.service
+          or state.meets(read, versions_after(state, environment, done, read.producer))
       }
   }
 }

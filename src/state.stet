@@ -4,7 +4,7 @@ import server/saved_state { Tx }
 import server/store
 import ./access
 import ./compatibility { is_satisfiable }
-import ./contract { Contract, Name, Need }
+import ./contract { Contract, Name, Read }
 import ./fleet { Fleet, Release, Releases, are_versions_of, is_met_by, is_satisfied }
 import ./version_set { VersionSet }
 
@@ -68,10 +68,10 @@ pub spec fn State.runs(self, environment: Environment, running: Fleet) -> Bool {
   }
 }
 
-// Whether the need's producer runs, and each of these versions of it is registered and meets it.
-pub spec fn State.meets(self, need: Need, producer: VersionSet?) -> Bool {
+// Whether the read's producer runs, and each of these versions of it is registered and meets it.
+pub spec fn State.meets(self, read: Read, producer: VersionSet?) -> Bool {
   producer is some(versions) and every version in versions.names {
-    @contracts.row((need.producer, version)) is some(sender) and is_met_by(need, sender)
+    @contracts.row((read.producer, version)) is some(sender) and is_met_by(read, sender)
   }
 }
 
@@ -81,8 +81,8 @@ pub spec fn State.is_safe(self, environment: Environment) -> Bool {
   every service: Name {
     if @versions_in(environment, service) is some(versions) {
       every version in versions.names {
-        @contracts.row((service, version)) is some(consumer) and every need in consumer.reads {
-          @meets(need, @versions_in(environment, need.producer))
+        @contracts.row((service, version)) is some(consumer) and every read in consumer.reads {
+          @meets(read, @versions_in(environment, read.producer))
         }
       }
     }
@@ -97,7 +97,7 @@ pub proof fn new_state_is_valid() { claim State {}.is_valid() }
 spec fn State.adds_only_satisfiable_reads(self, before: State) -> Bool {
   every key: (Name, Name) {
     if before.contracts.row(key) is none and @contracts.row(key) is some(added) {
-      every need in added.reads { is_satisfiable(need) }
+      every read in added.reads { is_satisfiable(read) }
     }
   }
 }

@@ -1,5 +1,5 @@
 // Who reads a field, and which fields nobody reads.
-import ./contract { FieldId, Name, Need, Sends }
+import ./contract { FieldId, Name, Read, Sends }
 import ./fleet { Fleet, Releases }
 
 // The fields that `producers` send, and that no consumer in any of `fleets` declares.
@@ -56,7 +56,7 @@ fn readers_among(consumer: Name, releases: Releases, id: FieldId) -> List<Reader
   claim result.all_distinct(reader => reader)
 
   releases
-    .filter(release => release.contract.reads.any(need => need.field_id() == id))
+    .filter(release => release.contract.reads.any(read => read.field_id() == id))
     .map(release => Reader { consumer, version: release.version })
 }
 
@@ -149,7 +149,7 @@ fn add_fields_read(edit ids: Set<FieldId>, releases: Releases) {
         == ((old ids).has(id) or any done in releases[..at] { declares(done.contract.reads, id) })
     }
 
-    ids.extend(release.contract.reads.map(need => need.field_id()))
+    ids.extend(release.contract.reads.map(read => read.field_id()))
   }
 }
 
@@ -174,8 +174,8 @@ pub spec fn Reader.reads(self, running: Fleet, id: FieldId) -> Bool {
   }
 }
 
-pub spec fn declares(reads: [Need], id: FieldId) -> Bool {
-  any need in reads {
-    need.producer == id.producer and need.message == id.message and need.field == id.field
+pub spec fn declares(reads: [Read], id: FieldId) -> Bool {
+  any read in reads {
+    read.producer == id.producer and read.message == id.message and read.field == id.field
   }
 }

@@ -42,8 +42,8 @@ fn save(
   version: Name,
   contract: Contract,
 ) -> Response {
-  // This isn't a `where` on Need, because saved contracts that break it still have to open.
-  if contract.reads.find_where(need => not can_be_met(need)) is some(at) {
+  // This isn't a `where` on Read, because saved contracts that break it still have to open.
+  if contract.reads.find_where(read => not can_be_met(read)) is some(at) {
     fail error.with_field(
       error.bad_request("handles can't be empty, and has to have every value in needs"),
       "reads[{at}]",
