@@ -178,13 +178,22 @@ spec fn Break.is_unmet(self, producers: Fleet) -> Bool {
   not is_met(read, producer) and @cause.is_first(read, producer)
 }
 
-// The breaks of one release of a consumer.
-fn breaks_of_release(consumer: Name, release: Release, producers: Fleet) -> List<Break> {
+// The breaks of one release of a consumer. `cause_of` says why a read isn't met, or none if it is.
+fn breaks_of_release(
+  consumer: Name,
+  release: Release,
+  cause_of: fn(Read) -> Cause?,
+) -> List<Break> {
   claim every each in result {
-    each.consumer == consumer and identical(each.release, release) and each.is_unmet(producers)
+    each.consumer == consumer
+      and identical(each.release, release)
+      and cause_of(release.contract.reads[each.read_index]) == some(each.cause)
   }
 
-  claim covers(result, consumer, release, producers)
+  claim every index, read in release.contract.reads {
+    cause_of(read) is none or any each in result { each.read_index == index }
+  }
+
   claim result.all_distinct(each => each.subject())
 
   proof contract.each_field_is_read_once(release.contract.reads)
@@ -198,7 +207,7 @@ fn breaks_of_release(consumer: Name, release: Release, producers: Fleet) -> List
 
     invariant found.all_distinct(each => each.subject())
 
-    cause = first_cause(read, producers) else continue
+    cause = cause_of(read) else continue
     found.push(Break { consumer, release, read_index, cause })
   }
 
@@ -216,7 +225,7 @@ fn breaks_of_service(consumer: Name, releases: Releases, producers: Fleet) -> Li
 
   var found = List<Break>()
   for release in releases {
-    found.append(breaks_of_release(consumer, release, producers))
+    found.append(breaks_of_release(consumer, release, read => first_cause(read, producers)))
   }
 
   found
@@ -249,8 +258,8 @@ pub fn breaks(fleet: Fleet) -> List<Break> {
   breaks_between(fleet, fleet)
 }
 
-// The reads that a service's releases have of that same service, and that one of them doesn't meet.
-// There may be more releases than can be recorded as running.
+// The breaks that one service's releases would cause each other. This doesn't take a Fleet, since
+// there may be more of them than can be recorded as running.
 pub fn breaks_among(service: Name, releases: [Release]) -> List<Break> {
   claim every each in result {
     each.consumer == service
@@ -272,11 +281,9 @@ pub fn breaks_among(service: Name, releases: [Release]) -> List<Break> {
 
   var found = List<Break>()
   for release in releases {
-    for read_index, read in release.contract.reads {
-      if read.producer != service { continue }
-      cause = first_cause_among(read, releases) else continue
-      found.push(Break { consumer: service, release, read_index, cause })
-    }
+    found.append(breaks_of_release(service, release, read => {
+      if read.producer == service { first_cause_among(read, releases) } else { none }
+    }))
   }
 
   found

@@ -11,10 +11,10 @@ pub fn breaks(state: State, service: Name, versions: [Name]) -> List<BreakReport
   claim names_every_field(result, state, service, versions)
   claim result.is_empty() == suit_each_other(state, service, versions)
 
-  report_breaks(breaks_among(service, releases_of(state, service, versions)))
+  report_breaks(breaks_among(service, each_once_in_order(state, service, versions)))
 }
 
-fn releases_of(state: State, service: Name, versions: [Name]) -> List<Release> {
+fn each_once_in_order(state: State, service: Name, versions: [Name]) -> List<Release> {
   claim every release in result {
     versions.has(release.version)
       and identical(state.contracts.row((service, release.version)), some(release.contract))
@@ -26,25 +26,15 @@ fn releases_of(state: State, service: Name, versions: [Name]) -> List<Release> {
 
   var names = versions.sorted()
   names.dedup()
-  names.map(version => {
-    contract =
-      state.contracts.get((service, version)) else panic("a plan's versions are registered")
-    Release { version, contract }
-  })
+  state.releases(service, names) else panic("a plan's versions are registered")
 }
 
 // Whether each of the versions sends all that any of them reads from their service.
 pub spec fn suit_each_other(state: State, service: Name, versions: [Name]) -> Bool {
   every version in versions {
     state.contracts.row((service, version)) is some(consumer) and every read in consumer.reads {
-      if read.producer == service { all_meet(state, versions, read) }
+      if read.producer == service { state.all_meet(read, versions) }
     }
-  }
-}
-
-spec fn all_meet(state: State, versions: [Name], read: Read) -> Bool {
-  every version in versions {
-    state.contracts.row((read.producer, version)) is some(sender) and is_met_by(read, sender)
   }
 }
 
@@ -70,7 +60,7 @@ pub spec fn names_every_field(
 ) -> Bool {
   every version in versions {
     state.contracts.row((service, version)) is some(consumer) and every read in consumer.reads {
-      if read.producer == service and not all_meet(state, versions, read) {
+      if read.producer == service and not state.all_meet(read, versions) {
         any report in reports { is_about(report, version, read) }
       }
     }

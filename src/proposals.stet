@@ -32,7 +32,7 @@ pub fn look_up(state: State, proposal: Proposal) -> Changes {
     }
 
     if wanted is some(versions) {
-      changes[service] = state.releases(service, versions) else fail Unregistered { service }
+      changes[service] = state.releases(service, versions.names) else fail Unregistered { service }
     } else {
       if state.contracts.count_under(service) == 0 { fail Unregistered { service } }
       changes[service] = none
@@ -146,7 +146,7 @@ pub spec fn Proposal.is_registered(self, state: State) -> Bool {
 
 spec fn is_known(state: State, service: Name, wanted: VersionSet?) -> Bool {
   if wanted is some(versions) {
-    state.has_all(service, versions)
+    state.has_all(service, versions.names)
   } else {
     any version: Name { state.contracts.row((service, version)) is not none }
   }

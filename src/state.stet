@@ -22,21 +22,27 @@ pub State is store.Tables
 
 pub const database = saved_state.Database<State>.new()
 
-// Returns none if any of the versions isn't registered.
-pub fn State.releases(self, service: Name, versions: VersionSet) -> Releases? {
+// Returns none if any of the versions isn't registered. There may be more of them than can be
+// recorded as running.
+pub fn State.releases(self, service: Name, versions: [Name]) -> List<Release>? {
   claim (result is not none) == @has_all(service, versions)
-  claim if result is not none { @resolves(service, versions, result) }
+  claim if result is some(found) {
+    found.size == versions.size and every at, release in found {
+      release.version == versions[at]
+        and identical(@contracts.row((service, release.version)), some(release.contract))
+    }
+  }
 
   var found = List<Release>()
-  for version in versions.names {
+  for version in versions {
     found.push(Release { version, contract: try @contracts.get((service, version)) })
   }
 
   found
 }
 
-pub spec fn State.has_all(self, service: Name, versions: VersionSet) -> Bool {
-  every version in versions.names { @contracts.row((service, version)) is not none }
+pub spec fn State.has_all(self, service: Name, versions: [Name]) -> Bool {
+  every version in versions { @contracts.row((service, version)) is not none }
 }
 
 // Whether `releases` are just these versions of the service, each with its registered contract.
@@ -68,11 +74,16 @@ pub spec fn State.runs(self, environment: Environment, running: Fleet) -> Bool {
   }
 }
 
-// Whether the read's producer runs, and each of these versions of it is registered and meets it.
-pub spec fn State.meets(self, read: Read, producer: VersionSet?) -> Bool {
-  producer is some(versions) and every version in versions.names {
+// Whether each of these versions of the read's producer is registered, and meets it.
+pub spec fn State.all_meet(self, read: Read, versions: [Name]) -> Bool {
+  every version in versions {
     @contracts.row((read.producer, version)) is some(sender) and is_met_by(read, sender)
   }
+}
+
+// The same, of the versions that run. A producer that's stopped meets no read.
+pub spec fn State.meets(self, read: Read, producer: VersionSet?) -> Bool {
+  producer is some(versions) and @all_meet(read, versions.names)
 }
 
 // Whether each version that runs in this environment is registered, and is sent all that it reads
@@ -126,7 +137,8 @@ pub fn State.running_in(self, environment: Environment) -> Fleet {
     }
 
     (_, service) = row.key()
-    found[service] = @releases(service, row.value()) else panic("a running version is registered")
+    found[service] =
+      @releases(service, row.value().names) else panic("a running version is registered")
   }
 
   found
