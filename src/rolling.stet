@@ -9,30 +9,18 @@ import ./version_set { VersionSet }
 
 pub fn plan_for(state: State, environment: Environment, proposal: Proposal) -> PlanReport {
   claim succeeds == proposal.is_registered(state)
-  claim if answers.plan_for(state, environment, proposal) returns usual {
+  claim if answers.plan_for(state, environment, proposal) returns plain {
     succeeds
-      and identical(result, PlanReport {
-        ..usual,
-        order: result.order,
-        at_once: result.at_once,
-        overlap_breaks: result.overlap_breaks,
-      })
-      and result.at_once is some(named)
-      and spells_out(state, environment, usual.order, result.order, named)
+      and differs_only_in_schedule(result, plain)
+      and result.at_once is some(at_once)
+      and result.overlap_breaks is some(overlap_breaks)
+      and spells_out(state, environment, plain.order, result.order, at_once)
+      and keeps_order_of_services(result.order, plain.order)
+      and are_overlap_breaks(overlap_breaks, state, environment, plain.order, at_once)
+      and warn_exactly_when_unsafe(overlap_breaks, state, environment, plain.order, at_once)
   }
 
-  claim if answers.plan_for(state, environment, proposal) returns usual {
-    succeeds
-      and result.at_once is some(named)
-      and result.overlap_breaks is some(reports)
-      and are_overlap_breaks(reports, state, environment, usual.order, named)
-  }
-
-  // The services keep their order, and each ends with what was proposed for it.
-  claim if answers.plan_for(state, environment, proposal) returns usual {
-    succeeds and services_of(result.order).deduped() == services_of(usual.order)
-  }
-
+  // Each service ends with what was proposed for it.
   claim if succeeds and result.verdict is :safe {
     every service, wanted in proposal.changes {
       result.order.find_last_where(step => step.service == service) is some(last)
@@ -45,70 +33,69 @@ pub fn plan_for(state: State, environment: Environment, proposal: Proposal) -> P
     is_safe_throughout(state, environment, result.order)
   }
 
-  // Or someone sees no breaks for a service in `at_once`, rolls it out, and one of its versions
-  // breaks. Nor is a harmless change given any.
-  claim if answers.plan_for(state, environment, proposal) returns usual {
-    succeeds
-      and result.at_once is some(named)
-      and result.overlap_breaks is some(reports)
-      and warn_exactly_when_unsafe(reports, state, environment, usual.order, named)
+  plain = answers.plan_for(state, environment, proposal)
+  Schedule { order, at_once, overlap_breaks } = spell_out(state, environment, plain.order)
+  proof real_breaks_warn_exactly(overlap_breaks, state, environment, plain.order, at_once)
+
+  // This keeps the search for each service's last step short.
+  prove every step in plain.order {
+    any other in order { other.service == step.service }
   }
 
-  plain = answers.plan_for(state, environment, proposal)
-  (order, at_once, overlap_breaks) = spell_out(state, environment, plain.order)
-  proof real_breaks_warn_exactly(overlap_breaks, state, environment, plain.order, at_once)
   PlanReport { ..plain, order, at_once, overlap_breaks }
 }
 
-// Returns the steps with their overlaps, the services that change at once, and what would break if
-// those had overlaps.
-fn spell_out(
-  state: State,
-  environment: Environment,
-  plain: [Step],
-) -> (List<Step>, List<Name>, List<BreakReport>) {
+data Schedule {
+  order: List<Step> = [],                  // the plain plan's steps, with their overlaps
+  at_once: List<Name> = [],                // the services that can't have an overlap
+  overlap_breaks: List<BreakReport> = [],  // what would break if those had one
+}
+
+fn spell_out(state: State, environment: Environment, plain: [Step]) -> Schedule {
   proved require plain.all_distinct(step => step.service)
 
-  claim spells_out(state, environment, plain, result.0, result.1)
-  claim are_overlap_breaks(result.2, state, environment, plain, result.1)
-  claim services_of(result.0).deduped() == services_of(plain)
-  claim ends_alike(state, environment, result.0, plain)
+  claim result.follows(state, environment, plain)
   claim if is_safe_throughout(state, environment, plain) {
-    is_safe_throughout(state, environment, result.0)
+    is_safe_throughout(state, environment, result.order)
   }
 
-  var order = List<Step>(), at_once = List<Name>(), overlap_breaks = List<BreakReport>()
+  var schedule = Schedule {}
   for at, step in plain {
-    invariant spells_out(state, environment, plain[..at], order, at_once)
-    invariant are_overlap_breaks(overlap_breaks, state, environment, plain[..at], at_once)
-    invariant services_of(order).deduped() == services_of(plain[..at])
-    invariant ends_alike(state, environment, order, plain[..at])
+    invariant schedule.follows(state, environment, plain[..at])
     invariant if is_safe_throughout(state, environment, plain) {
-      is_safe_throughout(state, environment, order)
+      is_safe_throughout(state, environment, schedule.order)
     }
 
     match rollout_of(state, environment, step) {
       :simple => {}
       :overlap(both) => {
         spec versions = both
-        order.push(Step { service: step.service, version: both })
+        schedule.order.push(Step { service: step.service, version: both })
         prove if is_safe_throughout(state, environment, plain) {
-          is_safe_throughout(state, environment, order)
+          is_safe_throughout(state, environment, schedule.order)
         } by {
-          overlap_is_safe(state, environment, step, versions, plain[..at], order, plain[..at + 1])
+          overlap_is_safe(
+            state,
+            environment,
+            step,
+            versions,
+            plain[..at],
+            schedule.order,
+            plain[..at + 1],
+          )
         }
       }
       :at_once(breaks) => {
-        at_once.push(step.service)
-        overlap_breaks.append(breaks)
+        schedule.at_once.push(step.service)
+        schedule.overlap_breaks.append(breaks)
       }
     }
 
-    order.push(step)
-    proof same_end_is_as_safe(state, environment, order, plain[..at + 1])
+    schedule.order.push(step)
+    proof same_end_is_as_safe(state, environment, schedule.order, plain[..at + 1])
   }
 
-  (order, at_once, overlap_breaks)
+  schedule
 }
 
 // How a step of a plain plan is taken.
@@ -139,14 +126,25 @@ fn rollout_of(state: State, environment: Environment, step: Step) -> Rollout {
   // In a safe order, the other services suit both the old versions and the new. But if this one
   // reads its own messages, the overlap is the first time that its old and new versions meet.
   breaks = overlap.breaks(state, step.service, running.names + proposed.names)
-  prove every both: VersionSet {
-    if is_overlap(state, environment, step, both) { breaks.is_empty() }
-  } by {
-    overlap_has_no_breaks(state, environment, step, both)
-  }
-
   both = running.union(proposed) else return :at_once(breaks)
   if breaks.is_empty() { :overlap(both) } else { :at_once(breaks) }
+}
+
+spec fn differs_only_in_schedule(rolling: PlanReport, plain: PlanReport) -> Bool {
+  identical(rolling, PlanReport {
+    ..plain,
+    order: rolling.order,
+    at_once: rolling.at_once,
+    overlap_breaks: rolling.overlap_breaks,
+  })
+}
+
+// Whether this is the schedule for these steps of a plain plan.
+spec fn Schedule.follows(self, state: State, environment: Environment, plain: [Step]) -> Bool {
+  spells_out(state, environment, plain, @order, @at_once)
+    and are_overlap_breaks(@overlap_breaks, state, environment, plain, @at_once)
+    and keeps_order_of_services(@order, plain)
+    and ends_alike(state, environment, @order, plain)
 }
 
 spec fn starts_and_stops(state: State, environment: Environment, step: Step) -> Bool {
@@ -161,12 +159,7 @@ spec fn is_overlap(state: State, environment: Environment, step: Step, both: Ver
   state.versions_in(environment, step.service) is some(running)
     and step.version is some(proposed)
     and both.is_union_of(running, proposed)
-    and every version in both.names {
-      state.contracts.row((step.service, version)) is some(consumer)
-        and every read in consumer.reads {
-          if read.producer == step.service { state.meets(read, both) }
-        }
-    }
+    and overlap.suit_each_other(state, step.service, old_and_new(state, environment, step))
 }
 
 spec fn has_overlap(state: State, environment: Environment, step: Step) -> Bool {
@@ -236,6 +229,8 @@ spec fn are_overlap_breaks(
     }
 }
 
+// The harm that `overlap_breaks` must never do: someone sees none for a service in `at_once`, rolls
+// it out, and one of its versions breaks. Nor is a harmless change given any.
 spec fn warn_exactly_when_unsafe(
   reports: [BreakReport],
   state: State,
@@ -269,7 +264,9 @@ spec fn is_safe_side_by_side(
   }
 }
 
-spec fn services_of(steps: [Step]) -> [Name] { steps.map(step => step.service) }
+spec fn keeps_order_of_services(order: [Step], plain: [Step]) -> Bool {
+  order.map(step => step.service).deduped() == plain.map(step => step.service)
+}
 
 spec fn ends_alike(state: State, environment: Environment, one: [Step], other: [Step]) -> Bool {
   every service: Name {
@@ -280,6 +277,36 @@ spec fn ends_alike(state: State, environment: Environment, one: [Step], other: [
 
 spec fn is_safe_throughout(state: State, environment: Environment, steps: [Step]) -> Bool {
   every count in 0..=steps.size { is_safe_after(state, environment, steps[..count]) }
+}
+
+// Whether `after` leaves these versions of the service running, and the others as `before` does.
+spec fn changes_only(
+  state: State,
+  environment: Environment,
+  service: Name,
+  versions: VersionSet?,
+  before: [Step],
+  after: [Step],
+) -> Bool {
+  every each: Name {
+    versions_after(state, environment, after, each)
+      == if each == service { versions } else { versions_after(state, environment, before, each) }
+  }
+}
+
+// Whether the step is its service's first change, and leads from one safe moment to another.
+spec fn is_safe_step(
+  state: State,
+  environment: Environment,
+  step: Step,
+  before: [Step],
+  after: [Step],
+) -> Bool {
+  is_safe_after(state, environment, before)
+    and is_safe_after(state, environment, after)
+    and versions_after(state, environment, before, step.service)
+      == state.versions_in(environment, step.service)
+    and changes_only(state, environment, step.service, step.version, before, after)
 }
 
 // Any two versions that meet during an overlap also meet before it or after it, unless both are the
@@ -294,34 +321,20 @@ proof fn overlap_is_safe(
   after: [Step],
 ) {
   require is_overlap(state, environment, step, both)
-  require is_safe_after(state, environment, before), is_safe_after(state, environment, after)
-  require every service: Name {
-    was = versions_after(state, environment, before, service)
-    now = versions_after(state, environment, during, service)
-    next = versions_after(state, environment, after, service)
-    if service == step.service {
-      was == state.versions_in(environment, service) and now == both and next == step.version
-    } else {
-      now == was and next == was
-    }
-  }
+  require is_safe_step(state, environment, step, before, after)
+  require changes_only(state, environment, step.service, both, before, during)
 
   claim is_safe_after(state, environment, during)
-}
 
-proof fn overlap_has_no_breaks(
-  state: State,
-  environment: Environment,
-  step: Step,
-  both: VersionSet,
-) {
-  spec versions = old_and_new(state, environment, step)
-  claim if is_overlap(state, environment, step, both) {
-    overlap.suit_each_other(state, step.service, versions)
-  }
-
-  if is_overlap(state, environment, step, both) {
-    prove every version in versions { both.names.has(version) }
+  // These steps keep the prover's search short.
+  prove state.versions_in(environment, step.service) is some(running)
+    and step.version is some(proposed)
+    and every version in both.names { (running.names + proposed.names).has(version) }
+  prove every version in both.names {
+    state.contracts.row((step.service, version)) is some(consumer)
+      and every read in consumer.reads {
+        state.meets(read, versions_after(state, environment, during, read.producer))
+      }
   }
 }
 
@@ -360,16 +373,7 @@ proof fn others_suit_old_and_new(
   before: [Step],
   after: [Step],
 ) {
-  require is_safe_after(state, environment, before), is_safe_after(state, environment, after)
-  require every service: Name {
-    was = versions_after(state, environment, before, service)
-    next = versions_after(state, environment, after, service)
-    if service == step.service {
-      was == state.versions_in(environment, service) and next == step.version
-    } else {
-      next == was
-    }
-  }
+  require is_safe_step(state, environment, step, before, after)
 
   claim is_safe_side_by_side(state, environment, before, step)
     == overlap.suit_each_other(state, step.service, old_and_new(state, environment, step))
