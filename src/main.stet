@@ -11,6 +11,9 @@ import ./environments
 import ./state { database }
 import ./versions
 
+// The limit on a request's body. The route that registers a contract has a larger one.
+const max_body_bytes = 256 << 10
+
 fn add_routes(edit router: http.Router<Text>) {
   versions.add_routes(edit router)
   environments.add_routes(edit router)
@@ -23,7 +26,7 @@ fn main() {
   port = settings.port("PORT") else 8080
   tokens = access.Tokens.from_env()
   http_config = http.Config {
-    max_body: 256 << 10,
+    max_body: max_body_bytes,
     staff_role: access.manager_role,
     logged_params: ["environment", "service", "version"],
   }

@@ -144,43 +144,43 @@ pub fn State.running_in(self, environment: Environment) -> Fleet {
   found
 }
 
+fn State.edits_no_contract(self, before: State) -> Bool {
+  @contracts.all_changes(before.contracts, (_, was, now) => was is none or now is none)
+}
+
+fn State.removes_no_running_version(self, before: State) -> Bool {
+  @contracts.all_changes(before.contracts, ((service, version), _, now) => {
+    now is not none or not @is_running(service, version)
+  })
+}
+
+fn State.adds_no_contract_too_large_to_show(self, before: State) -> Bool {
+  @contracts.all_changes(before.contracts, (_, _, now) => {
+    added = now else return true
+    added.can_be_sent_as_shown()
+  })
+}
+
+fn State.runs_the_same_in(self, environment: Environment, before: State) -> Bool {
+  @running.all_changes(before.running, ((name, _), _, _) => name != environment.name)
+}
+
+// Each named rule is checked on every save. One that has a `proved require` is also proved of every
+// route.
 pub State is saved_state.Stored {
   fn rules(before: State, after: State, edit tx: Tx) {
-    // A new table won't compile until it's listed here.
-    State { contracts, running } = after
+    // A new table won't compile until it's listed here, and then it needs rules of its own.
+    State { contracts: _, running: _ } = after
 
-    are_fixed = contracts.all_changes(before.contracts, (_, was, now) => was is none or now is none)
-    kept_fixed = tx.keeps_rule("a registered contract never changes", are_fixed)
-    proved require kept_fixed
-
-    are_kept = contracts.all_changes(before.contracts, ((service, version), _, now) => {
-      now is not none or not after.is_running(service, version)
-    })
-
-    kept_registered = tx.keeps_rule("a running version is never removed", are_kept)
-    proved require kept_registered
-
-    can_be_sent_back = contracts.all_changes(before.contracts, (_, _, now) => {
-      added = now else return true
-      added.can_be_sent_as_shown()
-    })
-
-    tx.guard_rule("a new contract can be sent back as it's shown", can_be_sent_back)
-
+    check_contracts(before, after, edit tx)
     for environment in Environment.all {
-      is_untouched =
-        running.all_changes(before.running, ((name, _), _, _) => name != environment.name)
-      if is_untouched { continue }
-
-      kept_role =
-        tx.keeps_rule("only a release manager records what runs", tx.role >= access.manager_role)
-      proved require kept_role
-
-      is_safe = fleet.breaks(after.running_in(environment)).is_empty()
-      kept_safe = tx.keeps_rule("every running consumer is satisfied", is_safe)
-      proved require kept_safe
+      if not after.runs_the_same_in(environment, before) {
+        check_deployment(after, environment, edit tx)
+      }
     }
 
+    // These two are only proved, and never run. `skips_proof` lets off the tests that break a rule
+    // on purpose. No route can set it, because package.stet forbids `skip_proof`.
     if not tx.skips_proof {
       proved require after.adds_only_satisfiable_reads(before)
 
@@ -188,4 +188,29 @@ pub State is saved_state.Stored {
       proved require if before.is_valid() { after.is_valid() }
     }
   }
+}
+
+fn check_contracts(before: State, after: State, edit tx: Tx) {
+  kept_fixed = tx.keeps_rule("a registered contract never changes", after.edits_no_contract(before))
+  proved require kept_fixed
+
+  kept_registered =
+    tx.keeps_rule("a running version is never removed", after.removes_no_running_version(before))
+  proved require kept_registered
+
+  // This one isn't proved, because the proof of a rule can't rely on what `json.encode` returns.
+  tx.guard_rule(
+    "a new contract can be sent back as it's shown",
+    after.adds_no_contract_too_large_to_show(before),
+  )
+}
+
+fn check_deployment(after: State, environment: Environment, edit tx: Tx) {
+  kept_role =
+    tx.keeps_rule("only a release manager records what runs", tx.role >= access.manager_role)
+  proved require kept_role
+
+  is_safe = fleet.breaks(after.running_in(environment)).is_empty()
+  kept_safe = tx.keeps_rule("every running consumer is satisfied", is_safe)
+  proved require kept_safe
 }

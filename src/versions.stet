@@ -3,7 +3,7 @@ import error
 import json { Json }
 import server/http { Request, Response, SignedIn, Staff }
 import server/verbs { Verbs }
-import ./compatibility { can_be_met }
+import ./compatibility { can_be_met, is_satisfiable }
 import ./contract { Contract, Name, max_contract_bytes }
 import ./state { database }
 
@@ -18,30 +18,17 @@ pub fn add_routes(edit router: http.Router<Text>) {
   router.read("GET /versions", list)
 }
 
-fn register(
-  caller: SignedIn<Text>,
-  request: Request,
-  service: Name,
-  version: Name,
-  contract: Contract,
-) -> Response {
+// All that a new contract has to pass, beyond its types. This is apart from `register` because
+// `State.rules` can't be proved of a write whose function also encodes JSON first.
+fn check_new(contract: Contract) {
+  claim if succeeds {
+    every read in contract.reads { is_satisfiable(read) }
+  }
+
   if not contract.can_be_sent_as_shown() {
     fail error.new(413, "With its defaults written out, that's too large.", code: "too_large")
   }
 
-  save(caller, request, service, version, contract)
-}
-
-// Sending the same contract again succeeds, so that a build can be rerun. This is apart from
-// `register` because `State.rules` can't be proved of a write whose function also encodes JSON
-// first.
-fn save(
-  caller: SignedIn<Text>,
-  request: Request,
-  service: Name,
-  version: Name,
-  contract: Contract,
-) -> Response {
   // This isn't a `where` on Read, because saved contracts that break it still have to open.
   if contract.reads.find_where(read => not can_be_met(read)) is some(at) {
     fail error.with_field(
@@ -49,7 +36,17 @@ fn save(
       "reads[{at}]",
     )
   }
+}
 
+// Sending the same contract again succeeds, so that a build can be rerun.
+fn register(
+  caller: SignedIn<Text>,
+  request: Request,
+  service: Name,
+  version: Name,
+  contract: Contract,
+) -> Response {
+  check_new(contract)
   database.write(request, caller, (state, _) => {
     if state.contracts.get((service, version)) is some(registered) {
       if not registered.value.declares_the_same(contract) {
