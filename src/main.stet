@@ -1,5 +1,5 @@
 // A schema registry that judges a change by what the running consumers read. NOTES.md lists the
-// rules that must always hold, and README.md says how each is checked.
+// rules that must always hold, and README.md says what's proved and what's only tested.
 import cores
 import settings
 import system
