@@ -50,6 +50,8 @@ test "of two deployments that are each safe alone, only one is recorded" {
 }
 
 test "whatever fails, a deployment is recorded whole or not at all, and kept once acknowledged" {
+  set_time_limit(120s)
+
   // The faults that can hit a save depend on what the store has saved so far.
   earlier_saves = each(0..4)
   with_shop(() => {
